@@ -1,0 +1,16 @@
+# Notes
+
+## Open questions about the spec
+- **May a rectangle's edge run through a point to avoid?** Taken as no, the safer reading: a cell with the point on its edge or corner isn't "wholly clear". So a point at 5,5 takes the four cells around it, and one at 5.5,5.5 takes one cell. Edges may touch the boundary and obstacles.
+- **Is a fixed proportion exact?** Taken as yes. With whole-number corners, 16:9 then means 16 x 9, 32 x 18 and so on, never turned on its side.
+- **What "cannot grow" at a fixed proportion?** Taken to be the clear space. Each space is ranked by the largest rectangle of that proportion in it, and both are shown.
+- **Which way is "lowest"?** Taken as the smallest y, as on a graph.
+
+## Rules that must always hold
+1. No rectangle that I'm given leaves the boundary, covers any part of an obstacle's interior, or touches a point to avoid.
+2. The first result is the largest rectangle with whole-number corners that meets my conditions. If any does, I get one.
+3. Of two results of the same size, the lower comes first, and then the one further left.
+4. Every result has the proportion that I asked for, and includes the point that I asked for.
+5. No listed space can grow in any direction, and what's named for each side is just what stops it.
+6. The list skips nothing that's better than its last result, and repeats nothing.
+7. A plan with a mistake in it is refused, with the line to look at. Nothing is rounded or guessed.
