@@ -1,0 +1,58 @@
+// Points and upright rectangles. All arithmetic is exact, and y grows upward.
+
+// A plan's numbers have up to six decimal places, and are kept as counts of millionths.
+type Written = Decimal(6)
+pub const cell_size = 1_000_000
+
+// Up to a billion cells either side of 0, so that a product of two differences fits in an i128.
+pub type Millionths = Int where -1_000_000_000 * cell_size <= it <= 1_000_000_000 * cell_size
+
+pub data Point { x: Millionths, y: Millionths }
+
+// A rectangle with whole-number corners. The cell at x,y is the one from x,y to x + 1,y + 1.
+pub data Rect { left: Int, bottom: Int, right: Int, top: Int } where left < right and bottom < top
+
+pub type Side = left | right | bottom | top
+
+pub fn read_number(text: Str) -> Millionths? { Millionths.of((try Written.read(text)).units) }
+
+fn number_text(number: Millionths) -> Text { Written.units(number).text().without_trailing_zeros() }
+
+Point is Shown {
+  fn text(self) -> Text { "{number_text(@x)},{number_text(@y)}" }
+}
+
+pub Point is FromText {
+  misfit = "must be X,Y, with at most 6 decimal places and within a billion of 0"
+
+  fn read(text: Str) -> Point? {
+    (x, y) = text.cut(',')
+    Point { x: try read_number(x), y: try read_number(try y) }
+  }
+}
+
+// The nearest grid line at or below a coordinate.
+pub fn round_down(coordinate: Millionths) -> Int { coordinate.floor_div(cell_size) }
+
+// The nearest grid line at or above a coordinate.
+pub fn round_up(coordinate: Millionths) -> Int { coordinate.ceil_div(cell_size) }
+
+pub fn Rect.width(self) -> Int { @right - @left }
+pub fn Rect.height(self) -> Int { @top - @bottom }
+pub fn Rect.area(self) -> Int { @width() * @height() }
+
+// A rectangle includes its own edges.
+pub fn Rect.includes(self, point: Point) -> Bool {
+  @left * cell_size <= point.x <= @right * cell_size
+    and @bottom * cell_size <= point.y <= @top * cell_size
+}
+
+// The cells that the rectangle would gain if one side moved out by a step.
+pub fn Rect.strip_beyond(self, side: Side) -> Rect {
+  match side {
+    :left => Rect { ..self, left: @left - 1, right: @left }
+    :right => Rect { ..self, left: @right, right: @right + 1 }
+    :bottom => Rect { ..self, bottom: @bottom - 1, top: @bottom }
+    :top => Rect { ..self, bottom: @top, top: @top + 1 }
+  }
+}
