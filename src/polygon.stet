@@ -1,0 +1,86 @@
+// Simple polygons. An outline never meets itself, so each edge has the inside on one side of it and
+// the outside on the other. The rest of the program relies on that to tell which cells are clear.
+import ./geometry { Point }
+
+// An edge, with its ends in order of height.
+pub data Edge { low: Point, high: Point } where low.y <= high.y
+
+pub type Polygon { pub readonly corners: List<Point> } where corners.size >= 3
+
+pub type Flaw = too_few_corners | meets_itself(Edge, Edge)
+
+Edge is Shown {
+  fn text(self) -> Text { "the edge from {@low} to {@high}" }
+}
+
+fn edge_between(a: Point, b: Point) -> Edge {
+  if a.y <= b.y { Edge { low: a, high: b } } else { Edge { low: b, high: a } }
+}
+
+// Positive if x,y is to the left of the edge's line, looking from `low` to `high`, and 0 on it.
+fn Edge.turn_to(self, x: Int, y: Int) -> i128 {
+  i128(@high.x - @low.x) * (y - @low.y) - i128(@high.y - @low.y) * (x - @low.x)
+}
+
+pub fn Edge.min_x(self) -> Int { min(@low.x, @high.x) }
+pub fn Edge.max_x(self) -> Int { max(@low.x, @high.x) }
+
+fn Edge.straddles(self, other: Edge) -> Bool {
+  @turn_to(other.low.x, other.low.y).sign() * @turn_to(other.high.x, other.high.y).sign() <= 0
+}
+
+fn Edge.meets(self, other: Edge) -> Bool {
+  @min_x() <= other.max_x()
+    and other.min_x() <= @max_x()
+    and @low.y <= other.high.y
+    and other.low.y <= @high.y
+    and @straddles(other)
+    and other.straddles(self)
+}
+
+fn Edge.passes_through(self, point: Point) -> Bool { @meets(Edge { low: point, high: point }) }
+
+// Makes a polygon from its corners, in either direction. A corner that's repeated at once, or the
+// first one repeated at the end, counts once.
+pub fn Polygon.new(take corners: List<Point>) -> Polygon {
+  corners.dedup()
+  if corners.size > 1 and corners.first() == corners.last() { corners.truncate(corners.size - 1) }
+  if corners.size < 3 { fail Flaw.too_few_corners }
+
+  polygon = Polygon { corners }
+  polygon.check_is_simple()
+  polygon
+}
+
+fn Polygon.next(self, index: Int) -> Int {
+  if index + 1 == @corners.size { 0 } else { index + 1 }
+}
+
+// The edge from a corner to the next one.
+fn Polygon.edge(self, index: Int) -> Edge { edge_between(@corners[index], @corners[@next(index)]) }
+
+pub fn Polygon.edges(self) -> List<Edge> { List.filled_by(@corners.size, index => @edge(index)) }
+
+fn Polygon.doubles_back_after(self, index: Int) -> Bool {
+  next = @next(index)
+  @edge(index).passes_through(@corners[@next(next)]) or @edge(next).passes_through(@corners[index])
+}
+
+fn Polygon.check_is_simple(self) {
+  edges = @edges()
+  for index, edge in edges {
+    if @doubles_back_after(index) { fail Flaw.meets_itself(edge, edges[@next(index)]) }
+  }
+
+  // Going upward, each edge is only compared with those that start before it ends.
+  upward = List.filled_by(edges.size, index => index).sorted_by(index => edges[index].low.y)
+  for position, a in upward {
+    for b in upward[position + 1..] {
+      if edges[b].low.y > edges[a].high.y { break }
+      are_neighbors = @next(a) == b or @next(b) == a
+      if not are_neighbors and edges[a].meets(edges[b]) {
+        fail Flaw.meets_itself(edges[a], edges[b])
+      }
+    }
+  }
+}
