@@ -18,12 +18,14 @@ pub fn read_number(text: Str) -> Millionths? { Millionths.of((try Written.read(t
 
 fn number_text(number: Millionths) -> Text { Written.units(number).text().without_trailing_zeros() }
 
-Point is Shown {
+pub Point is Shown {
   fn text(self) -> Text { "{number_text(@x)},{number_text(@y)}" }
 }
 
+pub const point_rule = "must be X,Y, each with at most 6 decimal places and within a billion of 0"
+
 pub Point is FromText {
-  misfit = "must be X,Y, with at most 6 decimal places and within a billion of 0"
+  misfit = point_rule
 
   fn read(text: Str) -> Point? {
     (x, y) = text.cut(',')

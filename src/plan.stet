@@ -8,6 +8,16 @@ pub type Shape = boundary(Polygon) | obstacle(Polygon) | point(Point)
 pub data Feature { shape: Shape, name: Text, line: Int }
 
 pub data Plan { features: List<Feature> }
+  where features.count(feature => feature.shape is :boundary(_)) == 1
+
+// The cells that the boundary may reach.
+pub fn Plan.frame(self) -> Rect {
+  for feature in @features {
+    if feature.shape is :boundary(polygon) { return polygon.frame() }
+  }
+
+  panic("a plan has a boundary")
+}
 
 // A rectangle may touch the boundary and obstacles, but not a point to avoid.
 pub fn Shape.blocks(self, rect: Rect) -> Bool {

@@ -1,6 +1,6 @@
 // Simple polygons. An outline never meets itself, so each edge has the inside on one side of it and
 // the outside on the other. The rest of the program relies on that to tell which cells are clear.
-import ./geometry { Point, Rect, cell_size }
+import ./geometry { Point, Rect, cell_size, round_down, round_up }
 
 // An edge, with its ends in order of height.
 pub data Edge { low: Point, high: Point } where low.y <= high.y
@@ -9,7 +9,7 @@ pub type Polygon { pub readonly corners: List<Point> } where corners.size >= 3
 
 pub type Flaw = too_few_corners | meets_itself(Edge, Edge)
 
-Edge is Shown {
+pub Edge is Shown {
   fn text(self) -> Text { "the edge from {@low} to {@high}" }
 }
 
@@ -60,6 +60,22 @@ fn Polygon.next(self, index: Int) -> Int {
 fn Polygon.edge(self, index: Int) -> Edge { edge_between(@corners[index], @corners[@next(index)]) }
 
 pub fn Polygon.edges(self) -> List<Edge> { List.filled_by(@corners.size, index => @edge(index)) }
+
+// The smallest rectangle with whole-number corners around the polygon.
+pub fn Polygon.frame(self) -> Rect {
+  var low = @corners[0], high = @corners[0]
+  for corner in @corners {
+    low = Point { x: min(low.x, corner.x), y: min(low.y, corner.y) }
+    high = Point { x: max(high.x, corner.x), y: max(high.y, corner.y) }
+  }
+
+  Rect {
+    left: round_down(low.x),
+    bottom: round_down(low.y),
+    right: round_up(high.x),
+    top: round_up(high.y),
+  }
+}
 
 fn Polygon.doubles_back_after(self, index: Int) -> Bool {
   next = @next(index)

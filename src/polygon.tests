@@ -1,4 +1,4 @@
-import ./samples { outline }
+import ./samples { outline, rect }
 
 test "convex and concave outlines are accepted, in either direction" {
   expect outline(each("0,0 4,0 0,4", "0,4 4,0 0,0")).corners.size == 3
@@ -13,6 +13,10 @@ test "a repeated corner counts once" {
 
 test "a polygon needs three corners" {
   expect outline(each("", "1,1", "1,1 1,1 1,1", "0,0 1,1", "0,0 1,1 0,0")) fails :too_few_corners
+}
+
+test "a frame reaches out to the next grid lines" {
+  expect outline("-0.5,1 4,1.5 2,3.000001").frame() == rect(-1, 1, 4, 4)
 }
 
 table SelfContact | corners: Str {

@@ -1,0 +1,123 @@
+// Reads a plan from text such as this. A line that begins with a number continues the one above.
+//
+//   boundary 0,0 40,0 46,24
+//     6,24
+//   obstacle north pillar: 10,10 14,10 12,13.5  # The name is optional.
+//   point drain: 30,5
+import ./geometry { Point, point_rule }
+import ./plan { Feature, Plan, Shape }
+import ./polygon { Polygon }
+
+// The search takes a byte for each cell, so a larger boundary is more likely a slip of units than
+// something to spend the machine's memory on.
+const max_cells_across = 20_000
+
+pub type Mistake { line: Int?, message: Text }
+
+pub Mistake is Shown {
+  fn text(self) -> Text {
+    if @line is some(line) { "line {line}: {@message}" } else { @message }
+  }
+}
+
+type Keyword = boundary | obstacle | point
+
+// A feature as it's written, before its shape is checked.
+type Entry { keyword: Keyword, name: Text, line: Int, points: List<Point> }
+
+const number_starts = ascii_set("0123456789+-.")
+const keyword_ends = ascii_set(" \t:")
+
+fn read_points(text: Str, line: Int) -> List<Point> {
+  text.words().map(word => {
+    Point.read(word) else fail Mistake { line, message: "\"{word}\" {point_rule}" }
+  })
+}
+
+fn read_entry(text: Str, line: Int) -> Entry {
+  word = text[..text.find_in_or_end(keyword_ends)]
+  keyword = Keyword.from_name(word)
+    else fail Mistake { line, message: "expected boundary, obstacle or point, not \"{word}\"" }
+
+  rest = text[word.size..]
+  (label, some(points)) = rest.cut(':')
+    else return Entry { keyword, name: "", line, points: read_points(rest, line) }
+
+  name = label.trim()
+  if name.chars.any(char => char.is_unsafe_to_print()) {
+    fail Mistake { line, message: "a name can't have a tab or another control character" }
+  }
+
+  Entry { keyword, name, line, points: read_points(points, line) }
+}
+
+fn read_entries(input: [u8]) -> List<Entry> {
+  var entries = List<Entry>(), line = 0
+  for bytes in (input.strip_prefix("\u{feff}") else input).split('\n') {
+    line += 1
+    (before_comment, _) = bytes.cut('#')
+    text = before_comment.trim().utf8() else fail Mistake { line, message: "this isn't UTF-8" }
+    if text.is_empty() { continue }
+
+    if number_starts.has(text[0]) and not entries.is_empty() {
+      entries[entries.size - 1].points.append(read_points(text, line))
+    } else {
+      entries.push(read_entry(text, line))
+    }
+  }
+
+  entries
+}
+
+fn Entry.mistake(self, message: Str) -> Mistake { Mistake { line: @line, message } }
+
+fn Entry.polygon(self) -> Polygon {
+  Polygon(@points) catch flaw {
+    fail match flaw {
+      :too_few_corners => @mistake("the {@keyword.name} needs at least 3 different corners")
+      :meets_itself(a, b) =>
+        @mistake("the {@keyword.name} crosses or touches itself: {a} meets {b}")
+    }
+  }
+}
+
+fn Entry.shape(self) -> Shape {
+  match @keyword {
+    :obstacle => :obstacle(@polygon())
+    :point => {
+      [point] = @points else fail @mistake("a point needs exactly one X,Y")
+      :point(point)
+    }
+    :boundary => {
+      polygon = @polygon()
+      frame = polygon.frame()
+      if max(frame.width(), frame.height()) > max_cells_across {
+        size = "{frame.width()} x {frame.height()}"
+        fail @mistake(
+          "the boundary spans {size} cells, and the most is {max_cells_across} each way"
+        )
+      }
+
+      :boundary(polygon)
+    }
+  }
+}
+
+pub fn read(input: [u8]) -> Plan {
+  var features = List<Feature>(), boundary_line: Int? = none
+  for entry in read_entries(input) {
+    if entry.keyword is :boundary {
+      if boundary_line is some(first) { fail entry.mistake("line {first} already gave a boundary") }
+      boundary_line = entry.line
+    }
+
+    name = if entry.name.is_empty() { entry.keyword.name } else { entry.name[..] }
+    features.push(Feature { shape: entry.shape(), name, line: entry.line })
+  }
+
+  if boundary_line is none {
+    fail Mistake { line: none, message: "the plan has no boundary" }
+  }
+
+  Plan { features }
+}

@@ -1,0 +1,56 @@
+import ./samples { outline, point }
+
+test "every part of the format is read" {
+  text = """
+    \u{feff}# A hall
+    point café drain : 30,-5.5\r
+
+    boundary 0,0 40,0
+      # The far wall
+      46,24\t6,24
+    obstacle: 10,10 14,10 12,13.5  # note: unnamed
+    """
+
+  expect read(text).features == [
+    Feature { shape: :point(point("30,-5.5")), name: "café drain", line: 2 },
+    Feature { shape: :boundary(outline("0,0 40,0 46,24 6,24")), name: "boundary", line: 4 },
+    Feature { shape: :obstacle(outline("10,10 14,10 12,13.5")), name: "obstacle", line: 7 },
+  ]
+}
+
+fn refusal(input: [u8]) -> Text {
+  _ = read(input) catch mistake { return "{mistake}" }
+  "accepted"
+}
+
+test "a mistake in a word names the line that it's on" {
+  expect refusal("wall 1,1") == `line 1: expected boundary, obstacle or point, not "wall"`
+  expect refusal("\n1,1 2,2") == `line 2: expected boundary, obstacle or point, not "1,1"`
+  expect refusal("boundary 0,0\n4,0 4;4") == "line 2: \"4;4\" {point_rule}"
+  expect refusal("point drain 1,1") == "line 1: \"drain\" {point_rule}"
+  expect refusal([0xff]) == "line 1: this isn't UTF-8"
+  expect refusal("point a\u{1b}[2J: 1,1")
+    == "line 1: a name can't have a tab or another control character"
+}
+
+test "a mistake in a shape names the line where it starts" {
+  expect refusal(each("point", "point 1,1\n2,2")) == "line 1: a point needs exactly one X,Y"
+  expect refusal("\nobstacle 0,0\n1,1") == "line 2: the obstacle needs at least 3 different corners"
+  expect refusal("boundary 0,0 4,4 4,0 0,4")
+    == "line 1: the boundary crosses or touches itself: "
+      + "the edge from 0,0 to 4,4 meets the edge from 4,0 to 0,4"
+}
+
+test "a plan has exactly one boundary" {
+  expect refusal(each("", "point 1,1")) == "the plan has no boundary"
+  expect refusal("boundary 0,0 4,0 0,4\nboundary 0,0 4,0 0,4")
+    == "line 2: line 1 already gave a boundary"
+}
+
+test "only the boundary has a limit on its size" {
+  expect refusal("boundary 0,0 20000,0 0,20000\nobstacle -1e9,0 1e9,0 0,1e9") == "accepted"
+  expect refusal("boundary 0,0 20000.5,0 0,4")
+    == "line 1: the boundary spans 20001 x 4 cells, and the most is 20000 each way"
+  expect refusal("boundary 0,0 4,0 0,20001")
+    == "line 1: the boundary spans 4 x 20001 cells, and the most is 20000 each way"
+}
