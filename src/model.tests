@@ -1,7 +1,7 @@
 // A slow model of the spec's geometry. It measures areas by clipping, where the program counts
 // crossings, and it calls none of the program's functions.
 import ./geometry { Point, Rect }
-import ./plan { Shape }
+import ./plan { Plan, Shape }
 
 // Generated corners are on half cells, so a real overlap is never anywhere near this small.
 const rounding_error = 1e-9
@@ -52,4 +52,8 @@ pub fn blocks(shape: Shape, rect: Rect) -> Bool {
     :obstacle(polygon) => shared_area(polygon.corners, rect) > rounding_error
     :point(point) => includes(rect, point)
   }
+}
+
+pub fn is_clear(plan: Plan, rect: Rect) -> Bool {
+  plan.features.all(feature => not blocks(feature.shape, rect))
 }

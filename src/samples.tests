@@ -48,6 +48,22 @@ pub fn any_polygon(extra_corners: Int) -> Polygon {
   polygon
 }
 
+// Half of these have a roomy boundary, since a generated one leaves few cells clear.
+pub fn any_plan(extra_corners: u8) -> Plan {
+  is_roomy = Sim.below(2) == 0
+  boundary = if is_roomy {
+    outline("-4,-4 3.5,-4 4,4 -3,4")
+  } else {
+    any_polygon(extra_corners % 12)
+  }
+
+  var shapes: List<Shape> = [:boundary(boundary)]
+  for _ in 0..Sim.below(3) { shapes.push(:obstacle(any_polygon(Sim.below(4)))) }
+  for _ in 0..Sim.below(3) { shapes.push(:point(any_point())) }
+  shapes.swap(0, Sim.below(shapes.size))
+  plan_of(shapes)
+}
+
 // Every rectangle with whole-number corners within `limit` cells of 0.
 pub fn every_rect(limit: Int) -> List<Rect> {
   var rects = List<Rect>()
