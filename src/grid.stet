@@ -13,6 +13,18 @@ pub fn Grid.all_clear(frame: Rect) -> Grid {
   Grid { frame, rows: List.filled(frame.height(), List.filled(frame.width(), true)) }
 }
 
+// The rectangle between some columns and rows, in the plan's coordinates.
+pub fn Grid.rect_at(self, left: Int, bottom: Int, right: Int, top: Int) -> Rect {
+  require left < right, bottom < top
+
+  Rect {
+    left: @frame.left + left,
+    bottom: @frame.bottom + bottom,
+    right: @frame.left + right,
+    top: @frame.bottom + top,
+  }
+}
+
 // Blocks the cells of row y from `from` up to `to`, any of which may be outside the frame.
 pub fn Grid.block(edit self, y: Int, from: Int, to: Int) {
   start = max(from, @frame.left) - @frame.left
