@@ -1,7 +1,8 @@
-// A slow model of the spec's geometry. It measures areas by clipping, where the program counts
-// crossings, and it calls none of the program's functions.
-import ./geometry { Point, Rect }
+// A slow model of the spec's rules. It measures areas by clipping, where the program counts
+// crossings, it tries every rectangle, and it calls none of the program's functions.
+import ./geometry { Point, Rect, Side }
 import ./plan { Plan, Shape }
+import ./samples { every_rect, reach }
 
 // Generated corners are on half cells, so a real overlap is never anywhere near this small.
 const rounding_error = 1e-9
@@ -56,4 +57,32 @@ pub fn blocks(shape: Shape, rect: Rect) -> Bool {
 
 pub fn is_clear(plan: Plan, rect: Rect) -> Bool {
   plan.features.all(feature => not blocks(feature.shape, rect))
+}
+
+pub fn grown(rect: Rect, side: Side) -> Rect {
+  Rect {
+    left: rect.left - Int(side is :left),
+    bottom: rect.bottom - Int(side is :bottom),
+    right: rect.right + Int(side is :right),
+    top: rect.top + Int(side is :top),
+  }
+}
+
+fn is_better(a: Rect, b: Rect) -> Bool {
+  if area(a) != area(b) { return area(a) > area(b) }
+  if a.bottom != b.bottom { return a.bottom < b.bottom }
+  if a.left != b.left { return a.left < b.left }
+  a.right > b.right
+}
+
+// Every clear rectangle, best first.
+pub fn clear_rects(plan: Plan) -> List<Rect> {
+  var rects = every_rect(reach).filter(rect => is_clear(plan, rect))
+  rects.sort_with(is_better)
+  rects
+}
+
+// Every clear rectangle that can't grow, best first.
+pub fn spaces(plan: Plan) -> List<Rect> {
+  clear_rects(plan).filter(rect => Side.all.all(side => not is_clear(plan, grown(rect, side))))
 }
