@@ -1,0 +1,62 @@
+// These tests run the real main on a simulated machine.
+import server/scenarios { CommandResult, run_command }
+
+const room = """
+  boundary 0,0 12,0 10,6 0,6
+  obstacle desk: 0,0 3,0 3,2 0,2
+  point 2.5,4.5
+  """
+
+fn with_tool(scene: fn()) {
+  scenarios.run(main, autostart: false, files: [("room", room)], scene)
+}
+
+fn printed(lines: Str) -> CommandResult { CommandResult { stdout: "{lines}\n" } }
+
+fn refused(exit_code: u8, message: Str) -> CommandResult {
+  CommandResult { exit_code, stderr: "freerect: {message}\n" }
+}
+
+test "each result has its size, its place and what stops each side" with scenarios {
+  expected = printed("""
+    1. 7 x 6, area 42, from 3,0 to 10,6
+       left:   desk (line 2), point (line 3)
+       right:  boundary (line 1)
+       bottom: boundary (line 1)
+       top:    boundary (line 1)
+    2. 8 x 3, area 24, from 3,0 to 11,3
+       left:   desk (line 2)
+       right:  boundary (line 1)
+       bottom: boundary (line 1)
+       top:    boundary (line 1)
+    """)
+
+  with_tool(() => {
+    expect run_command("room --top 2") == expected
+    expect run_command("-n 2", input: room) == expected
+    expect run_command("- -n 2", input: room) == expected
+  })
+}
+
+test "five are listed by default, and never more than there are" with scenarios {
+  steps = "boundary 0,0 8,0 0,8"
+  with_tool(() => {
+    expect run_command("", input: steps).stdout.count("area") == 5
+    expect run_command("-n {Int.max_value()}", input: steps).stdout.count("area") == 7
+  })
+}
+
+test "it exits with 1 if nothing fits" with scenarios {
+  with_tool(() => {
+    expect run_command("", input: "boundary 0,0 1,0 0,1") == refused(1, "no clear rectangle fits")
+  })
+}
+
+test "it exits with 2 for a bad plan or a bad option" with scenarios {
+  with_tool(() => {
+    expect run_command("hall") == refused(2, `"hall": no such file or folder`)
+    expect run_command("", input: "{room}\nwall\u{1b}")
+      == refused(2, `line 4: expected boundary, obstacle or point, not "wall\x1b"`)
+    expect run_command("room -n 0").exit_code == 2
+  })
+}

@@ -1,0 +1,37 @@
+// Answers the user's question: where the best rectangles are, and what stops each side.
+import ./geometry { Rect, Side }
+import ./grid { Grid }
+import ./plan { Plan }
+import ./search { Count, best_spaces }
+
+// The search only sees cells. Each answer is checked against the shapes themselves, by other code.
+pub fn solve(plan: Plan, count: Count) -> List<Rect> {
+  found = best_spaces(Grid.of(plan), count)
+  for space in found {
+    if not plan.is_clear(space) { panic("the cells disagree with the plan's shapes") }
+  }
+
+  found
+}
+
+fn rect_text(rect: Rect) -> Text {
+  size = "{rect.width()} x {rect.height()}, area {rect.area()}"
+  "{size}, from {rect.left},{rect.bottom} to {rect.right},{rect.top}"
+}
+
+fn stops_text(plan: Plan, space: Rect, side: Side) -> Text {
+  stops = plan.stops(space, side)
+  if stops.is_empty() { panic("a space could grow") }
+  stops.map(stop => "{stop.name} (line {stop.line})").join(", ")
+}
+
+// One entry of the list. Positions start at 1.
+pub fn describe(plan: Plan, position: Int, space: Rect) -> Text {
+  var text = "{position}. {rect_text(space)}\n"
+  for side in Side.all {
+    label = "{side.name}:"
+    text.add("   {label.pad_end(8)}{stops_text(plan, space, side)}\n")
+  }
+
+  text
+}
