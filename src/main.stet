@@ -2,7 +2,9 @@
 import cli
 import io
 import system
+import ./geometry { Point }
 import ./plan_file
+import ./query { Query }
 import ./report
 import ./search { Count }
 
@@ -14,10 +16,13 @@ import ./search { Count }
 //   point drain: 30,5
 data Options {
   plan: cli.FileOrDash?,
-  top: Count = 5,  // how many rectangles to list
+  top: Count = 5,   // how many rectangles to list
+  include: Point?,  // only list rectangles that include this point
 }
 
-Options is cli.Cli { plan as "PLAN", top as "-n --top N" }
+Options is cli.Cli {
+  plan as "PLAN", top as "-n --top N", include as "--include X,Y"
+}
 
 const nothing_fits: u8 = 1
 const bad_input: u8 = 2
@@ -34,8 +39,11 @@ fn main() -> u8 {
   }
 
   plan = plan_file.read(input) catch mistake { return complain(bad_input, "{mistake}") }
-  found = report.solve(plan, options.top)
-  if found.is_empty() { return complain(nothing_fits, "no clear rectangle fits") }
+  query = Query { include: options.include }
+  found = report.solve(plan, query, options.top)
+  if found.is_empty() {
+    return complain(nothing_fits, report.describe_nothing(query))
+  }
 
   io.with_stdout(print => {
     for index, space in found { print(report.describe(plan, index + 1, space)) }

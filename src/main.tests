@@ -46,6 +46,17 @@ test "five are listed by default, and never more than there are" with scenarios 
   })
 }
 
+test "--include lists only the rectangles with that point" with scenarios {
+  with_tool(() => {
+    expect run_command("room --include 1,3").stdout
+      .starts_with("1. 10 x 2, area 20, from 0,2 to 10,4")
+    expect run_command("room --include 2.5,4.5")
+      == refused(1, "no clear rectangle includes 2.5,4.5")
+    expect run_command("room --include -1,3") == refused(1, "no clear rectangle includes -1,3")
+    expect run_command("room --include 3").exit_code == 2
+  })
+}
+
 test "it exits with 1 if nothing fits" with scenarios {
   with_tool(() => {
     expect run_command("", input: "boundary 0,0 1,0 0,1") == refused(1, "no clear rectangle fits")

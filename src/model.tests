@@ -2,6 +2,7 @@
 // crossings, it tries every rectangle, and it calls none of the program's functions.
 import ./geometry { Point, Rect, Side }
 import ./plan { Plan, Shape }
+import ./query { Query }
 import ./samples { every_rect, reach }
 
 // Generated corners are on half cells, so a real overlap is never anywhere near this small.
@@ -66,6 +67,10 @@ pub fn grown(rect: Rect, side: Side) -> Rect {
     right: rect.right + Int(side is :right),
     top: rect.top + Int(side is :top),
   }
+}
+
+pub fn qualifies(rect: Rect, query: Query) -> Bool {
+  if query.include is some(point) { includes(rect, point) } else { true }
 }
 
 fn is_better(a: Rect, b: Rect) -> Bool {

@@ -2,11 +2,12 @@
 import ./geometry { Rect, Side }
 import ./grid { Grid }
 import ./plan { Plan }
+import ./query { Query }
 import ./search { Count, best_spaces }
 
 // The search only sees cells. Each answer is checked against the shapes themselves, by other code.
-pub fn solve(plan: Plan, count: Count) -> List<Rect> {
-  found = best_spaces(Grid.of(plan), count)
+pub fn solve(plan: Plan, query: Query, count: Count) -> List<Rect> {
+  found = best_spaces(Grid.of(plan), query, count)
   for space in found {
     if not plan.is_clear(space) { panic("the cells disagree with the plan's shapes") }
   }
@@ -34,4 +35,9 @@ pub fn describe(plan: Plan, position: Int, space: Rect) -> Text {
   }
 
   text
+}
+
+pub fn describe_nothing(query: Query) -> Text {
+  place = if query.include is some(point) { "includes {point}" } else { "fits" }
+  "no clear rectangle {place}"
 }
