@@ -4,7 +4,7 @@ import io
 import system
 import ./geometry { Point }
 import ./plan_file
-import ./query { Query }
+import ./query { Query, Ratio }
 import ./report
 import ./search { Count }
 
@@ -18,10 +18,11 @@ data Options {
   plan: cli.FileOrDash?,
   top: Count = 5,   // how many rectangles to list
   include: Point?,  // only list rectangles that include this point
+  ratio: Ratio?,    // rank by the largest rectangle of exactly this proportion
 }
 
 Options is cli.Cli {
-  plan as "PLAN", top as "-n --top N", include as "--include X,Y"
+  plan as "PLAN", top as "-n --top N", include as "--include X,Y", ratio as "--ratio W:H"
 }
 
 const nothing_fits: u8 = 1
@@ -39,14 +40,14 @@ fn main() -> u8 {
   }
 
   plan = plan_file.read(input) catch mistake { return complain(bad_input, "{mistake}") }
-  query = Query { include: options.include }
+  query = Query { include: options.include, ratio: options.ratio }
   found = report.solve(plan, query, options.top)
   if found.is_empty() {
     return complain(nothing_fits, report.describe_nothing(query))
   }
 
   io.with_stdout(print => {
-    for index, space in found { print(report.describe(plan, index + 1, space)) }
+    for index, placement in found { print(report.describe(plan, index + 1, placement)) }
   }) catch e {
     return complain(output_lost, "the output is incomplete: {e}")
   }

@@ -57,6 +57,29 @@ test "--include lists only the rectangles with that point" with scenarios {
   })
 }
 
+test "--ratio shows the rectangle and the space around it" with scenarios {
+  expected = printed("""
+    1. 6 x 6, area 36, from 4,0 to 10,6
+       in the space 7 x 6, area 42, from 3,0 to 10,6
+       left:   desk (line 2), point (line 3)
+       right:  boundary (line 1)
+       bottom: boundary (line 1)
+       top:    boundary (line 1)
+    2. 1 x 1, area 1, from 9,5 to 10,6
+       in the space 10 x 1, area 10, from 0,5 to 10,6
+       left:   boundary (line 1)
+       right:  boundary (line 1)
+       bottom: point (line 3)
+       top:    boundary (line 1)
+    """)
+
+  with_tool(() => {
+    expect run_command("room --ratio 2:2 --include 9.5,5") == expected
+    expect run_command("room --ratio 32:18") == refused(1, "no clear 16:9 rectangle fits")
+    expect run_command("room --ratio 0:1").exit_code == 2
+  })
+}
+
 test "it exits with 1 if nothing fits" with scenarios {
   with_tool(() => {
     expect run_command("", input: "boundary 0,0 1,0 0,1") == refused(1, "no clear rectangle fits")

@@ -4,6 +4,7 @@ import ./geometry { Point, Rect, Side }
 import ./plan { Plan, Shape }
 import ./query { Query }
 import ./samples { every_rect, reach }
+import ./search { Placement }
 
 // Generated corners are on half cells, so a real overlap is never anywhere near this small.
 const rounding_error = 1e-9
@@ -70,7 +71,9 @@ pub fn grown(rect: Rect, side: Side) -> Rect {
 }
 
 pub fn qualifies(rect: Rect, query: Query) -> Bool {
-  if query.include is some(point) { includes(rect, point) } else { true }
+  if query.include is some(point) and not includes(rect, point) { return false }
+  ratio = query.ratio else return true
+  (rect.right - rect.left) * ratio.height == (rect.top - rect.bottom) * ratio.width
 }
 
 fn is_better(a: Rect, b: Rect) -> Bool {
@@ -90,4 +93,24 @@ pub fn clear_rects(plan: Plan) -> List<Rect> {
 // Every clear rectangle that can't grow, best first.
 pub fn spaces(plan: Plan) -> List<Rect> {
   clear_rects(plan).filter(rect => Side.all.all(side => not is_clear(plan, grown(rect, side))))
+}
+
+pub fn holds(outer: Rect, inner: Rect) -> Bool {
+  outer.left <= inner.left
+    and inner.right <= outer.right
+    and outer.bottom <= inner.bottom
+    and inner.top <= outer.top
+}
+
+// The best qualifying rectangle of each space, best first and with no repeats.
+pub fn placements(plan: Plan, query: Query) -> List<Placement> {
+  qualifying = clear_rects(plan).filter(rect => qualifies(rect, query))
+  var found = List<Placement>()
+  for space in spaces(plan) {
+    rect = qualifying.first_where(it => holds(space, it)) else continue
+    if not found.any(earlier => earlier.rect == rect) { found.push(Placement { rect, space }) }
+  }
+
+  found.sort_with((a, b) => is_better(a.rect, b.rect))
+  found
 }

@@ -3,13 +3,13 @@ import ./geometry { Rect, Side }
 import ./grid { Grid }
 import ./plan { Plan }
 import ./query { Query }
-import ./search { Count, best_spaces }
+import ./search { Count, Placement, best_placements }
 
 // The search only sees cells. Each answer is checked against the shapes themselves, by other code.
-pub fn solve(plan: Plan, query: Query, count: Count) -> List<Rect> {
-  found = best_spaces(Grid.of(plan), query, count)
-  for space in found {
-    if not plan.is_clear(space) { panic("the cells disagree with the plan's shapes") }
+pub fn solve(plan: Plan, query: Query, count: Count) -> List<Placement> {
+  found = best_placements(Grid.of(plan), query, count)
+  for placement in found {
+    if not plan.is_clear(placement.space) { panic("the cells disagree with the plan's shapes") }
   }
 
   found
@@ -27,8 +27,10 @@ fn stops_text(plan: Plan, space: Rect, side: Side) -> Text {
 }
 
 // One entry of the list. Positions start at 1.
-pub fn describe(plan: Plan, position: Int, space: Rect) -> Text {
-  var text = "{position}. {rect_text(space)}\n"
+pub fn describe(plan: Plan, position: Int, placement: Placement) -> Text {
+  Placement { rect, space } = placement
+  var text = "{position}. {rect_text(rect)}\n"
+  if rect != space { text.add("   in the space {rect_text(space)}\n") }
   for side in Side.all {
     label = "{side.name}:"
     text.add("   {label.pad_end(8)}{stops_text(plan, space, side)}\n")
@@ -39,5 +41,6 @@ pub fn describe(plan: Plan, position: Int, space: Rect) -> Text {
 
 pub fn describe_nothing(query: Query) -> Text {
   place = if query.include is some(point) { "includes {point}" } else { "fits" }
-  "no clear rectangle {place}"
+  proportion = if query.ratio is some(ratio) { "{ratio} " } else { "" }
+  "no clear {proportion}rectangle {place}"
 }

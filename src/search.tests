@@ -1,9 +1,10 @@
 import ./model
 import ./plan_file
+import ./query { Ratio }
 import ./samples { any_plan, any_point, point, rect }
 
 fn best(plan_text: Str, count: Count, query: Query = Query {}) -> List<Rect> {
-  best_spaces(Grid.of(plan_file.read(plan_text)), query, count)
+  best_placements(Grid.of(plan_file.read(plan_text)), query, count).map(found => found.rect)
 }
 
 test "the largest comes first, even if it's the highest" {
@@ -25,13 +26,29 @@ test "a required point passes over larger spaces, and may be on an edge" {
   expect best(elbow, 9, Query { include: point("5,1") }) == []
 }
 
-type Few = Int where 1 <= it <= 12
+test "at a fixed proportion, a smaller space can win" {
+  elbow = "boundary 0,0 3,0 3,3 20,3 20,5 0,5"
+  expect best(elbow, 9, Query { ratio: Ratio(1, 1) }) == [rect(0, 0, 3, 3), rect(0, 3, 2, 5)]
+}
 
-test "the list is the start of the model's" (extra_corners: u8, count: Few, has_point: Bool) {
+test "a rectangle that two spaces give is listed once, with the larger" {
+  grid = Grid.of(plan_file.read("boundary 0,0 5,0 5,2 2,2 2,9 0,9"))
+  expect best_placements(grid, Query { ratio: Ratio(1, 1) }, 9)
+    == [Placement { rect: rect(0, 0, 2, 2), space: rect(0, 0, 2, 9) }]
+}
+
+type Few = Int where 1 <= it <= 12
+type Part = Int where 1 <= it <= 4
+
+test "the list is the start of the model's" (extra_corners: u8, count: Few, parts: (Part, Part)) {
   plan = any_plan(extra_corners)
-  query = Query { include: if has_point { any_point() } else { none } }
-  found = best_spaces(Grid.of(plan), query, count)
-  expect found
-    == model.spaces(plan).filter(space => model.qualifies(space, query)).first_items(count)
-  expect found.first() == model.clear_rects(plan).first_where(it => model.qualifies(it, query))
+  for include in [none, some(any_point())] {
+    for ratio in [none, some(Ratio(parts.0, parts.1))] {
+      query = Query { include, ratio }
+      found = best_placements(Grid.of(plan), query, count)
+      expect found == model.placements(plan, query).first_items(count)
+      expect found.first()?.rect
+        == model.clear_rects(plan).first_where(it => model.qualifies(it, query))
+    }
+  }
 }

@@ -1,3 +1,4 @@
+import ./model { holds }
 import ./samples { every_rect, rect }
 
 fn grid_without(frame: Rect, blocked: [(Int, Int)]) -> Grid {
@@ -34,13 +35,6 @@ fn spaces_by_trial(frame: Rect, blocked: [(Int, Int)]) -> List<Rect> {
   })
 
   in_order(clear.filter(inner => clear.count(outer => holds(outer, inner)) == 1))
-}
-
-fn holds(outer: Rect, inner: Rect) -> Bool {
-  outer.left <= inner.left
-    and inner.right <= outer.right
-    and outer.bottom <= inner.bottom
-    and inner.top <= outer.top
 }
 
 test "every 4 x 3 grid gives each of its spaces once" {
