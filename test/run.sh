@@ -1,0 +1,50 @@
+#!/bin/sh
+# Runs the built program, $PROGRAM, at full size, on plans whose answers are known.
+set -eu
+
+expect_first() {
+  expected=$1
+  shift
+  "$PROGRAM" "$@" > out
+  if [ "$(head -n 1 out)" != "1. $expected" ]; then
+    echo "$*: expected $expected, but got $(head -n 1 out)"
+    exit 1
+  fi
+}
+
+# The widest boundary that's allowed.
+echo "boundary 10000,0 20000,10000 10000,20000 0,10000" > widest
+expect_first "10000 x 10000, area 100000000, from 5000,5000 to 15000,15000" widest
+
+# A diamond has a space for each even width, and holds a rectangle if width + height <= 4000.
+echo "boundary 2000,0 4000,2000 2000,4000 0,2000" > diamond
+expect_first "2000 x 2000, area 4000000, from 1000,1000 to 3000,3000" diamond --top 9999
+[ "$(grep -c area out)" = 1999 ]
+expect_first "2560 x 1440, area 3686400, from 720,1280 to 3280,2720" diamond --ratio 16:9
+expect_first "3000 x 1000, area 3000000, from 500,1500 to 3500,2500" diamond --include 3500,2000
+
+# Thin diagonal obstacles leave millions of tiny spaces, nearly all tied.
+square="boundary 0,0 4000,0 4000,4000 0,4000"
+echo "$square" > stripes
+awk 'BEGIN { for (x = -4000; x < 4000; x += 4)
+  printf "obstacle %d,0 %d,4000 %d.1,4000\n", x, x + 4000, x + 4000 }' >> stripes
+expect_first "2 x 1, area 2, from 2,0 to 4,1" stripes
+
+# Points every 10 cells leave long lanes both ways. The upright ones start lowest.
+echo "$square" > orchard
+awk 'BEGIN { for (x = 5; x < 4000; x += 10) for (y = 5; y < 4000; y += 10)
+  printf "point %d.5,%d.5\n", x, y }' >> orchard
+expect_first "9 x 4000, area 36000, from 6,0 to 15,4000" orchard
+
+# A circle of radius 2000 with 100,000 corners. A square in it has a side of at most 2828.4.
+awk 'BEGIN { print "boundary"; for (i = 0; i < 100000; i++) { angle = i * atan2(0, -1) / 50000
+  printf "%.6f,%.6f\n", 2000 * cos(angle), 2000 * sin(angle) } }' > circle
+expect_first "2828 x 2828, area 7997584, from -1414,-1414 to 1414,1414" circle --ratio 1:1
+
+# Output that can't be written is an error.
+if [ -w /dev/full ]; then
+  code=0
+  "$PROGRAM" diamond > /dev/full 2> err || code=$?
+  [ "$code" = 3 ]
+  grep -q "the output is incomplete" err
+fi
