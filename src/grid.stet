@@ -9,6 +9,35 @@ pub type Grid { pub readonly frame: Rect, pub readonly rows: List<List<Bool>> }
   claim @rows.size == @frame.top - @frame.bottom
   claim every row in @rows { row.size == @frame.right - @frame.left }
 
+// Whether all the cells between some columns and rows are clear.
+pub spec fn Grid.is_clear_at(self, left: Int, bottom: Int, right: Int, top: Int) -> Bool {
+  0 <= left < right <= @frame.right - @frame.left
+    and 0 <= bottom < top <= @rows.size
+    and every y in bottom..top {
+      every x in left..right { @rows[y][x] }
+    }
+}
+
+// Whether they're clear, and no side could move out by a step.
+pub spec fn Grid.is_space_at(self, left: Int, bottom: Int, right: Int, top: Int) -> Bool {
+  @is_clear_at(left, bottom, right, top)
+    and not @is_clear_at(left - 1, bottom, right, top)
+    and not @is_clear_at(left, bottom - 1, right, top)
+    and not @is_clear_at(left, bottom, right + 1, top)
+    and not @is_clear_at(left, bottom, right, top + 1)
+}
+
+// The same two, in the plan's coordinates.
+pub spec fn Grid.is_clear(self, rect: Rect) -> Bool {
+  (x, y) = (@frame.left, @frame.bottom)
+  @is_clear_at(rect.left - x, rect.bottom - y, rect.right - x, rect.top - y)
+}
+
+pub spec fn Grid.is_space(self, rect: Rect) -> Bool {
+  (x, y) = (@frame.left, @frame.bottom)
+  @is_space_at(rect.left - x, rect.bottom - y, rect.right - x, rect.top - y)
+}
+
 pub fn Grid.all_clear(frame: Rect) -> Grid {
   Grid { frame, rows: List.filled(frame.height(), List.filled(frame.width(), true)) }
 }
