@@ -58,3 +58,22 @@ pub fn Rect.strip_beyond(self, side: Side) -> Rect {
     :top => Rect { ..self, bottom: @top, top: @top + 1 }
   }
 }
+
+pub spec fn Rect.holds(self, inner: Rect) -> Bool {
+  @left <= inner.left and inner.right <= @right and @bottom <= inner.bottom and inner.top <= @top
+}
+
+pub spec fn Rect.holds_point(self, point: Point) -> Bool {
+  @left * 1_000_000 <= point.x <= @right * 1_000_000
+    and @bottom * 1_000_000 <= point.y <= @top * 1_000_000
+}
+
+pub spec fn Rect.cell_count(self) -> Int { (@right - @left) * (@top - @bottom) }
+
+// The order that results have to be in: largest, then lowest, then leftmost, and then widest.
+pub spec fn Rect.beats(self, other: Rect) -> Bool {
+  if @cell_count() != other.cell_count() { return @cell_count() > other.cell_count() }
+  if @bottom != other.bottom { return @bottom < other.bottom }
+  if @left != other.left { return @left < other.left }
+  @top < other.top
+}
