@@ -1,4 +1,6 @@
 // Ranks a grid's spaces, and keeps the best.
+part proofs/search
+
 import ./geometry { Rect }
 import ./grid { Grid }
 import ./query { Query }
@@ -12,24 +14,101 @@ pub data Placement { rect: Rect, space: Rect }
 // The larger comes first, then the lower, then the one further left, and then the wider.
 fn rank(rect: Rect) -> (Int, Int, Int, Int) { (-rect.area(), rect.bottom, rect.left, rect.top) }
 
+spec fn is_ranked(list: [Placement]) -> Bool {
+  every j in 0..list.size {
+    every i in 0..j { list[i].rect.beats(list[j].rect) }
+  }
+}
+
+// Whether a rectangle is on the list, or the list starts with `count` better ones.
+spec fn accounts_for(list: [Placement], count: Int, rect: Rect) -> Bool {
+  (any placement in list { placement.rect == rect })
+    or (0 < count <= list.size and is_ranked(list[..count]) and list[count - 1].rect.beats(rect))
+}
+
+spec fn is_sound(grid: Grid, query: Query, placement: Placement) -> Bool {
+  grid.is_space(placement.space) and query.is_best_in(placement.space, placement.rect)
+}
+
 // Spaces overlap, so several can give the same rectangle. It's kept once, with the best of them.
 fn keep_best(edit found: List<Placement>, count: Count) {
+  claim is_ranked(found) and found.size <= count
+  claim every placement in found { (old found).has(placement) }
+  claim every rect: Rect {
+    if accounts_for(old found, count, rect) { accounts_for(found, count, rect) }
+  }
+
   found.sort_by(placement => (rank(placement.rect), rank(placement.space)))
+  spec sorted = found
+  prove is_in_order(sorted)
   found.dedup_by(placement => placement.rect)
+  proof dedup_ranks(sorted)
+  proof cut_accounts(old found, found, count)
   found.truncate(min(count, found.size))
 }
 
+fn placements_in(spaces: [Rect], query: Query) -> List<Placement> {
+  claim every placement in result {
+    spaces.has(placement.space) and query.is_best_in(placement.space, placement.rect)
+  }
+
+  claim every space in spaces { is_listed(result, query, space) }
+
+  var placements = List<Placement>()
+  for index, space in spaces {
+    invariant every placement in placements {
+      spaces.has(placement.space) and query.is_best_in(placement.space, placement.rect)
+    }
+
+    invariant every i in 0..index { is_listed(placements, query, spaces[i]) }
+
+    if query.fit(space) is some(rect) { placements.push(Placement { rect, space }) }
+  }
+
+  placements
+}
+
 pub fn best_placements(grid: Grid, query: Query, count: Count) -> List<Placement> {
+  claim is_ranked(result) and result.size <= count
+  claim every placement in result { is_sound(grid, query, placement) }
+
+  // No space is passed over.
+  claim every space: Rect {
+    every rect: Rect {
+      if grid.is_space(space) and query.is_best_in(space, rect) {
+        accounts_for(result, count, rect)
+      }
+    }
+  }
+
+  // Nobody can find a better rectangle than the first, whether or not it fills a space.
+  claim every rival: Rect {
+    if grid.is_clear(rival) and query.allows(rival) {
+      result.first() is some(first) and (first.rect == rival or first.rect.beats(rival))
+    }
+  }
+
   var sweep = Sweep(grid), found = List<Placement>()
   while sweep.rows_done < grid.rows.size {
-    for space in sweep.advance(grid) {
-      if query.fit(space) is some(rect) { found.push(Placement { rect, space }) }
+    invariant sweep.is_on(grid)
+    invariant every placement in found { is_sound(grid, query, placement) }
+    invariant every space: Rect {
+      if grid.is_space(space) and space.top <= grid.frame.bottom + sweep.rows_done {
+        is_handled(found, query, count, space)
+      }
     }
+
+    spec before = found
+    spaces = sweep.advance(grid)
+    fits = placements_in(spaces, query)
+    found.extend(fits)
+    proof more_accounts(before, fits, count)
 
     // Waiting until half can go keeps both the memory and the total cost of sorting low.
     if found.size / 2 >= count { keep_best(edit found, count) }
   }
 
   keep_best(edit found, count)
+  proof handled_is_complete(grid, query, count, found)
   found
 }
