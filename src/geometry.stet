@@ -68,6 +68,11 @@ pub spec fn Rect.holds_point(self, point: Point) -> Bool {
     and @bottom * 1_000_000 <= point.y <= @top * 1_000_000
 }
 
+pub spec fn Rect.has_within(self, point: Point) -> Bool {
+  @left * 1_000_000 < point.x < @right * 1_000_000
+    and @bottom * 1_000_000 < point.y < @top * 1_000_000
+}
+
 pub spec fn Rect.cell_count(self) -> Int { (@right - @left) * (@top - @bottom) }
 
 // The order that results have to be in: largest, then lowest, then leftmost, and then widest.

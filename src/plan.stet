@@ -19,8 +19,23 @@ pub fn Plan.frame(self) -> Rect {
   panic("a plan has a boundary")
 }
 
+// Whether the rectangle does none of the harm that this shape is there to prevent.
+pub spec fn Shape.is_respected_by(self, rect: Rect) -> Bool {
+  match self {
+    :boundary(polygon) => every point: Point {
+      if rect.has_within(point) { polygon.surrounds(point) }
+    }
+    :obstacle(polygon) => every point: Point {
+      if rect.has_within(point) { not polygon.surrounds(point) }
+    }
+    :point(point) => not rect.holds_point(point)
+  }
+}
+
 // A rectangle may touch the boundary and obstacles, but not a point to avoid.
 pub fn Shape.blocks(self, rect: Rect) -> Bool {
+  claim result or @is_respected_by(rect)
+
   match self {
     :boundary(polygon) => polygon.position_of(rect) is not :inside
     :obstacle(polygon) => polygon.position_of(rect) is not :outside
@@ -29,6 +44,10 @@ pub fn Shape.blocks(self, rect: Rect) -> Bool {
 }
 
 pub fn Plan.is_clear(self, rect: Rect) -> Bool {
+  claim if result {
+    every feature in @features { feature.shape.is_respected_by(rect) }
+  }
+
   not @features.any(feature => feature.shape.blocks(rect))
 }
 

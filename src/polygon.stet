@@ -1,5 +1,7 @@
 // Simple polygons. An outline never meets itself, so each edge has the inside on one side of it and
 // the outside on the other. The rest of the program relies on that to tell which cells are clear.
+part proofs/polygon
+
 import ./geometry { Point, Rect, cell_size, round_down, round_up }
 
 // An edge, with its ends in order of height.
@@ -101,6 +103,27 @@ fn Polygon.check_is_simple(self) {
   }
 }
 
+// Whether a ray going left from the point crosses the edge from a to b.
+spec fn ray_crosses(a: Point, b: Point, point: Point) -> Bool {
+  (a.y <= point.y < b.y and (b.x - a.x) * (point.y - a.y) < (point.x - a.x) * (b.y - a.y))
+    or (b.y <= point.y < a.y and (a.x - b.x) * (point.y - b.y) < (point.x - b.x) * (a.y - b.y))
+}
+
+// Whether it crosses an odd number of the first `count` edges.
+spec fn Polygon.has_odd_crossings(self, point: Point, count: Int) -> Bool {
+  require 0 <= count <= @corners.size
+  decreases count
+
+  if count == 0 { return false }
+  end = if count == @corners.size { @corners[0] } else { @corners[count] }
+  @has_odd_crossings(point, count - 1) != ray_crosses(@corners[count - 1], end, point)
+}
+
+// The usual definition of a point inside a polygon.
+pub spec fn Polygon.surrounds(self, point: Point) -> Bool {
+  @has_odd_crossings(point, @corners.size)
+}
+
 // Where a rectangle's interior is. It's `across` if part of it is inside and part is outside.
 pub type Position = inside | outside | across
 
@@ -131,13 +154,24 @@ fn Edge.stays_right_of(self, window: Window) -> Bool {
 }
 
 pub fn Polygon.position_of(self, rect: Rect) -> Position {
+  claim if result is not :across {
+    every point: Point {
+      if rect.has_within(point) { @surrounds(point) == (result is :inside) }
+    }
+  }
+
   window = window_of(rect)
 
   // If no edge enters the window, all of it is on the same side. To find which, count the edges
   // that a ray crosses as it goes left from just above the window's bottom.
   var is_inside = false
   for index in 0..@corners.size {
+    invariant every point: Point {
+      if window.has(point) { @is_tracking(window, point, index, is_inside) }
+    }
+
     edge = @edge(index)
+    proof edge_keeps_track(self, window, edge, index, is_inside)
     if not edge.is_level_with(window) { continue }
     if edge.stays_left_of(window) {
       if edge.low.y <= window.bottom { is_inside = not is_inside }

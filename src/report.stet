@@ -7,6 +7,12 @@ import ./search { Count, Placement, best_placements }
 
 // The search only sees cells. Each answer is checked against the shapes themselves, by other code.
 pub fn solve(plan: Plan, query: Query, count: Count) -> List<Placement> {
+  claim every placement in result {
+    every feature in plan.features { feature.shape.is_respected_by(placement.rect) }
+  }
+
+  claim every placement in result { query.allows(placement.rect) }
+
   found = best_placements(Grid.of(plan), query, count)
   for placement in found {
     if not plan.is_clear(placement.space) { panic("the cells disagree with the plan's shapes") }
