@@ -1,5 +1,9 @@
 // These tests run the real main on a simulated machine.
 import server/scenarios { CommandResult, run_command }
+import ./geometry { Rect, Side }
+import ./model
+import ./plan { Plan }
+import ./samples { any_plan, any_point }
 
 const room = """
   boundary 0,0 12,0 10,6 0,6
@@ -92,5 +96,64 @@ test "it exits with 2 for a bad plan or a bad option" with scenarios {
     expect run_command("", input: "{room}\nwall\u{1b}")
       == refused(2, `line 4: expected boundary, obstacle or point, not "wall\x1b"`)
     expect run_command("room -n 0").exit_code == 2
+  })
+}
+
+fn plan_text(plan: Plan) -> Text {
+  var text = ""
+  for feature in plan.features {
+    (keyword, points) = match feature.shape {
+      :boundary(polygon) => ("boundary", copy polygon.corners)
+      :obstacle(polygon) => ("obstacle", copy polygon.corners)
+      :point(point) => ("point", List.filled(1, point))
+    }
+
+    text.add("{keyword} {feature.name}: {points.map(point => "{point}").join(" ")}\n")
+  }
+
+  text
+}
+
+fn expected_rect(rect: Rect) -> Text {
+  Rect { left, bottom, right, top } = rect
+  "{right - left} x {top - bottom}, area {model.area(rect)}, from {left},{bottom} to {right},{top}"
+}
+
+fn expected_list(plan: Plan, query: Query) -> Text {
+  var text = ""
+  for index, found in model.placements(plan, query) {
+    text.add("{index + 1}. {expected_rect(found.rect)}\n")
+    if found.rect != found.space { text.add("   in the space {expected_rect(found.space)}\n") }
+    for side in Side.all {
+      grown = model.grown(found.space, side)
+      stops = plan.features.filter(feature => model.blocks(feature.shape, grown))
+      text.add("   {side.name}:".pad_end(11))
+      text.add(stops.map(stop => "{stop.name} (line {stop.line})").join(", ") + "\n")
+    }
+  }
+
+  text
+}
+
+test "the whole output is the model's" (extra_corners: u8, has_point: Bool, has_ratio: Bool)
+    with scenarios {
+  plan = any_plan(extra_corners)
+  var query = Query {}, arguments = "--top 999"
+  if has_point {
+    point = any_point()
+    query.include = point
+    arguments += " --include {point}"
+  }
+
+  if has_ratio {
+    query.ratio = Ratio(2, 1)
+    arguments += " --ratio 4:2"
+  }
+
+  expected = expected_list(plan, query)
+  with_tool(() => {
+    result = run_command(arguments, input: plan_text(plan))
+    expect result.stdout == expected
+    expect result.exit_code == if expected.is_empty() { 1 } else { 0 }
   })
 }
