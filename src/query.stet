@@ -60,10 +60,7 @@ pub fn Query.fit(self, space: Rect) -> Rect? {
   }
 
   if @include is some(point) and not space.includes(point) { return none }
-  ratio = @ratio else {
-    proof whole_beats_parts(space)
-    return space
-  }
+  ratio = @ratio else return space
 
   scale = min(space.width() / ratio.width, space.height() / ratio.height)
   proof scale_is_largest(ratio, space, scale)

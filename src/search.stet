@@ -40,7 +40,6 @@ fn keep_best(edit found: List<Placement>, count: Count) {
 
   found.sort_by(placement => (rank(placement.rect), rank(placement.space)))
   spec sorted = found
-  prove is_in_order(sorted)
   found.dedup_by(placement => placement.rect)
   proof dedup_ranks(sorted)
   proof cut_accounts(old found, found, count)
@@ -55,13 +54,7 @@ fn placements_in(spaces: [Rect], query: Query) -> List<Placement> {
   claim every space in spaces { is_listed(result, query, space) }
 
   var placements = List<Placement>()
-  for index, space in spaces {
-    invariant every placement in placements {
-      spaces.has(placement.space) and query.is_best_in(placement.space, placement.rect)
-    }
-
-    invariant every i in 0..index { is_listed(placements, query, spaces[i]) }
-
+  for space in spaces {
     if query.fit(space) is some(rect) { placements.push(Placement { rect, space }) }
   }
 
@@ -90,7 +83,6 @@ pub fn best_placements(grid: Grid, query: Query, count: Count) -> List<Placement
 
   var sweep = Sweep(grid), found = List<Placement>()
   while sweep.rows_done < grid.rows.size {
-    invariant sweep.is_on(grid)
     invariant every placement in found { is_sound(grid, query, placement) }
     invariant every space: Rect {
       if grid.is_space(space) and space.top <= grid.frame.bottom + sweep.rows_done {

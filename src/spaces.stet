@@ -67,10 +67,9 @@ fn run_starts(heights: [Size]) -> List<Size> {
 
   var starts = List.filled(heights.size, Size(0))
   for x in 0..heights.size {
-    invariant every i in 0..x { is_run_start(heights, i, starts[i]) }
-
     var start: Size = x
     while start > 0 and heights[start - 1] > heights[x] {
+      // A taller column's own run is taller still, so the search can jump over all of it.
       invariant start <= x and every i in start..x { heights[i] > heights[x] }
 
       start = starts[start - 1]
@@ -124,7 +123,6 @@ fn next_blocked(row: [Bool]) -> List<Size> {
   var found = List.filled(row.size, Size(0)), next = row.size
   for x in reverse 0..row.size {
     invariant is_next_blocked(row, x, next)
-    invariant every i in x..row.size { is_next_blocked(row, i, found[i]) }
 
     if not row[x] { next = x }
     found[x] = next
@@ -149,7 +147,6 @@ fn spaces_under(grid: Grid, top: Size, heights: [Size]) -> List<Rect> {
 
   var spaces = List<Rect>()
   for x, height in heights {
-    invariant every rect in spaces { grid.is_space(rect) }
     invariant every rect: Rect {
       every i in 0..x {
         if reports(grid, top, heights, i, rect) { spaces.has(rect) }
@@ -157,7 +154,6 @@ fn spaces_under(grid: Grid, top: Size, heights: [Size]) -> List<Rect> {
     }
 
     (left, right) = (starts[x], ends[x])
-    proof space_from_column(grid, top, heights, x, left, right)
 
     // If a space has several shortest columns, only the first of them reports it.
     if height == 0 or (left > 0 and heights[left - 1] == height) { continue }

@@ -35,33 +35,17 @@ spec fn is_right(edge: Edge, window: Window) -> Bool {
     or (turn(edge, window.right, window.bottom) >= 0 and turn(edge, window.right, window.top) >= 0)
 }
 
-proof fn turn_is_between(edge: Edge, x: Int, bottom: Int, y: Int, top: Int) {
-  claim if bottom <= y <= top {
-    min(turn(edge, x, bottom), turn(edge, x, top))
-      <= turn(edge, x, y)
-      <= max(turn(edge, x, bottom), turn(edge, x, top))
-  }
-}
-
 proof fn left_edge(edge: Edge, window: Window, point: Point) {
   require window.has(point), is_left(edge, window), edge.low != edge.high
   claim ray_crosses(edge.low, edge.high, point) == (edge.low.y <= point.y < edge.high.y)
   claim if window.bottom < edge.low.y <= point.y { edge.low.x <= window.left }
   claim if window.bottom < edge.high.y <= point.y { edge.high.x <= window.left }
-
-  turn_is_between(edge, window.left, window.bottom, point.y, window.top)
-  turn_is_between(edge, window.left, window.bottom, edge.low.y, window.top)
-  turn_is_between(edge, window.left, window.bottom, edge.high.y, window.top)
 }
 
 proof fn right_edge(edge: Edge, window: Window, point: Point) {
   require window.has(point), is_right(edge, window), edge.low != edge.high
   claim not ray_crosses(edge.low, edge.high, point)
   claim not is_in_band(edge.low, window, point) and not is_in_band(edge.high, window, point)
-
-  turn_is_between(edge, window.right, window.bottom, point.y, window.top)
-  turn_is_between(edge, window.right, window.bottom, edge.low.y, window.top)
-  turn_is_between(edge, window.right, window.bottom, edge.high.y, window.top)
 }
 
 proof fn edge_keeps_track(polygon: Polygon, window: Window, edge: Edge, index: Int, is_odd: Bool) {

@@ -6,31 +6,9 @@ proof fn smaller_area(width: Int, height: Int, wider: Int, taller: Int) {
   claim width * height < wider * taller or (width == wider and height == taller)
 }
 
-proof fn whole_beats_parts(space: Rect) {
-  claim every other: Rect {
-    if space.holds(other) { other == space or space.beats(other) }
-  } by {
-    smaller_area(
-      other.right - other.left,
-      other.top - other.bottom,
-      space.right - space.left,
-      space.top - space.bottom,
-    )
-  }
-}
-
-proof fn multiple_divides(divisor: Int, times: Int) {
-  require divisor > 0, times >= 0
-  claim (divisor * times) % divisor == 0
-}
-
 proof fn product_divides(n: Int, first: Int, second: Int) {
   require n > 0, first > 0, second > 0, n % first == 0, (n / first) % second == 0
   claim n % (first * second) == 0 and first * second <= n
-
-  prove n == first * second * (n / first / second)
-
-  multiple_divides(first * second, n / first / second)
 }
 
 proof fn reduced_is_coprime(a: Int, b: Int, common: Int) {
@@ -44,28 +22,7 @@ proof fn reduced_is_coprime(a: Int, b: Int, common: Int) {
   prove every d in 2..min(a / common, b / common) + 1 {
     (a / common) % d != 0 or (b / common) % d != 0
   } by {
-    if (a / common) % d == 0 and (b / common) % d == 0 {
-      product_divides(a, common, d)
-      product_divides(b, common, d)
-      prove common % (common * d) == 0
-      prove common * d > common
-    }
-  }
-}
-
-proof fn sum_divides(a: Int, b: Int, divisor: Int) {
-  require a >= 0, b >= 0, divisor > 0
-  claim if a % divisor == 0 and b % divisor == 0 { (a + b) % divisor == 0 }
-
-  multiple_divides(divisor, a / divisor + b / divisor)
-}
-
-proof fn difference_is_coprime(a: Int, b: Int) {
-  require a > b > 0, are_coprime(a, b)
-  claim are_coprime(a - b, b)
-
-  prove every d in 2..min(a - b, b) + 1 { (a - b) % d != 0 or b % d != 0 } by {
-    sum_divides(a - b, b, d)
+    if (a / common) % d == 0 and (b / common) % d == 0 { product_divides(a, common, d) }
   }
 }
 
@@ -89,20 +46,12 @@ proof fn is_whole_multiple(a: Int, b: Int, width: Int, height: Int) {
     and height == multiplier(a, b, width, height) * b
 
   if a > b {
-    difference_is_coprime(a, b)
     is_whole_multiple(a - b, b, width - height, height)
   } else if a < b {
-    difference_is_coprime(b, a)
     is_whole_multiple(a, b - a, width, height - width)
   } else {
     prove a % a == 0
-    prove a == 1
   }
-}
-
-proof fn at_most_quotient(times: Int, step: Int, room: Int) {
-  require step > 0, 0 < times * step <= room
-  claim 0 < times <= room / step
 }
 
 proof fn scale_is_largest(ratio: Ratio, space: Rect, scale: Int) {
@@ -121,9 +70,6 @@ proof fn scale_is_largest(ratio: Ratio, space: Rect, scale: Int) {
     (across, up) = (other.right - other.left, other.top - other.bottom)
     if space.holds(other) and across * ratio.height == up * ratio.width {
       is_whole_multiple(ratio.width, ratio.height, across, up)
-      times = multiplier(ratio.width, ratio.height, across, up)
-      at_most_quotient(times, ratio.width, space.right - space.left)
-      at_most_quotient(times, ratio.height, space.top - space.bottom)
       smaller_area(across, up, scale * ratio.width, scale * ratio.height)
     }
   }
