@@ -14,3 +14,11 @@
 5. No listed space can grow in any direction, and what's named for each side is just what stops it.
 6. The list skips nothing that's better than its last result, and repeats nothing.
 7. A plan with a mistake in it is refused, with the line to look at. Nothing is rounded or guessed.
+
+## Other rules
+- A side's stops are all the shapes that block a cell in the one-cell strip along it, in the plan's order. They needn't touch the rectangle, and a side is never moved by less than a whole cell.
+- A shape with no name goes by its keyword. Names may repeat, since each is shown with its line.
+- A ratio may have decimals, and is put in lowest terms: 2.35:1 is 47:20, so nothing smaller than 47 x 20 has it.
+- At a fixed proportion, a rectangle sits as low and as far left in its space as the required point allows. If several spaces give the same rectangle, it's listed once, with the best of them.
+- A corner that's repeated at once, or a first corner that's repeated at the end, counts once.
+- An obstacle or a point outside the boundary is allowed. A required point that isn't in any clear rectangle means that nothing fits, and isn't an error in the input.

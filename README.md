@@ -1,3 +1,58 @@
 # Largest Free Rectangle
 
-Finds the biggest upright rectangles that fit inside a slanted outline among obstacles.
+`freerect` finds the biggest clear places for a panel, a stage or a logo. Give it a boundary, obstacles and points to avoid. It lists the upright rectangles with whole-number corners that can't grow in any direction, best first, and names what stops each side.
+
+Build it with `stet release -o out/freerect`.
+
+    $ cat examples/hall.txt
+    # A hall with slanted side walls, in metres.
+    boundary 0,0 40,0 46,24 6,24
+    obstacle pillar: 12,10 14,10 14,12 12,12
+    obstacle stairs: 34,24 46,24 44,16.5
+    point floor drain: 30.5,4.5
+
+    $ out/freerect examples/hall.txt --top 2
+    1. 16 x 24, area 384, from 14,0 to 30,24
+       left:   pillar (line 3)
+       right:  floor drain (line 5)
+       bottom: boundary (line 2)
+       top:    boundary (line 2)
+    2. 24 x 16, area 384, from 14,5 to 38,21
+       left:   pillar (line 3)
+       right:  stairs (line 4)
+       bottom: floor drain (line 5)
+       top:    stairs (line 4)
+
+    $ out/freerect examples/hall.txt --ratio 4:3 --include 38,12 --top 1
+    1. 20 x 15, area 300, from 18,5 to 38,20
+       in the space 24 x 16, area 384, from 14,5 to 38,21
+       left:   pillar (line 3)
+       right:  stairs (line 4)
+       bottom: floor drain (line 5)
+       top:    stairs (line 4)
+
+## Options
+| Option | What it does |
+|-|-|
+| `-n N`, `--top N` | Lists up to N rectangles, and 5 by default. They may overlap. |
+| `--include X,Y` | Lists only rectangles that have this point inside them or on an edge. |
+| `--ratio W:H` | Ranks each clear space by the largest rectangle in it of exactly this proportion, so 16:9 means 16 x 9, 32 x 18 and so on. If the space is larger, it's shown too, and the stops are the space's. |
+
+Ties go to the lowest (the smallest y), then the leftmost, then the widest. The exit code is 0 if something fits, 1 if nothing does, 2 for a bad plan or option, and 3 if the output couldn't be written.
+
+## Plans
+A plan comes from a file or standard input. It has one `boundary`, and any number of `obstacle` and `point` lines, each with an optional name before a colon. A line that begins with a number continues the one above, and `#` starts a comment.
+
+- A polygon's corners go in order, in either direction. It may be concave, but may not cross or touch itself. Obstacles may overlap each other and the boundary.
+- A rectangle may touch the boundary or an obstacle, but not a point to avoid.
+- Numbers have up to 6 decimal places, and are within a billion of 0. The boundary may span up to 20,000 cells each way, at a byte of memory for each cell. A plan that's 4,000 across takes about a second or less.
+
+## What's proved
+Once the clear cells have been found, these are proved for every grid:
+- The first result is the largest rectangle of clear cells that meets your conditions, with ties settled as above. If there's any such rectangle, there is a result.
+- Every result has the proportion and includes the point that you asked for. It's the best such rectangle in a space of clear cells that can't grow.
+- The list is in order, has no repeats, and leaves out a space's best rectangle only if it's full of better ones.
+
+**Checked on every run:** before anything is printed, each result is checked against the shapes themselves, and the program stops if one fails. It's proved that a rectangle which passes doesn't touch a point to avoid, and that every point within it, to six decimal places, is inside the boundary and outside every obstacle. That each side has a stop is checked as it's printed.
+
+**Only tested:** finding the clear cells, naming the stops, reading plans and options, refusing outlines that meet themselves, and printing. Generated plans are compared with a slow model that clips polygons and tries every rectangle, and test/run.sh runs plans at full size.
