@@ -68,9 +68,13 @@ pub spec fn Rect.holds_point(self, point: Point) -> Bool {
     and @bottom * 1_000_000 <= point.y <= @top * 1_000_000
 }
 
-pub spec fn Rect.has_within(self, point: Point) -> Bool {
-  @left * 1_000_000 < point.x < @right * 1_000_000
-    and @bottom * 1_000_000 < point.y < @top * 1_000_000
+// A place that's x / scale and y / scale millionths from 0. Unlike a Point, it can be any fraction,
+// however fine or far away, so no sliver is too thin to have one.
+pub spec data Spot { x: Int, y: Int, scale: Int } where scale > 0
+
+pub spec fn Rect.has_within(self, spot: Spot) -> Bool {
+  @left * 1_000_000 * spot.scale < spot.x < @right * 1_000_000 * spot.scale
+    and @bottom * 1_000_000 * spot.scale < spot.y < @top * 1_000_000 * spot.scale
 }
 
 pub spec fn Rect.cell_count(self) -> Int { (@right - @left) * (@top - @bottom) }

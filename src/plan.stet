@@ -22,19 +22,15 @@ pub fn Plan.frame(self) -> Rect {
 // Whether the rectangle does none of the harm that this shape is there to prevent.
 pub spec fn Shape.is_respected_by(self, rect: Rect) -> Bool {
   match self {
-    :boundary(polygon) => every point: Point {
-      if rect.has_within(point) { polygon.surrounds(point) }
-    }
-    :obstacle(polygon) => every point: Point {
-      if rect.has_within(point) { not polygon.surrounds(point) }
-    }
+    :boundary(polygon) => polygon.encloses(rect)
+    :obstacle(polygon) => polygon.avoids(rect)
     :point(point) => not rect.holds_point(point)
   }
 }
 
 // A rectangle may touch the boundary and obstacles, but not a point to avoid.
 pub fn Shape.blocks(self, rect: Rect) -> Bool {
-  claim result or @is_respected_by(rect)
+  claim result == not @is_respected_by(rect)
 
   match self {
     :boundary(polygon) => polygon.position_of(rect) is not :inside
@@ -43,10 +39,12 @@ pub fn Shape.blocks(self, rect: Rect) -> Bool {
   }
 }
 
+pub spec fn Plan.has_room_for(self, rect: Rect) -> Bool {
+  every feature in @features { feature.shape.is_respected_by(rect) }
+}
+
 pub fn Plan.is_clear(self, rect: Rect) -> Bool {
-  claim if result {
-    every feature in @features { feature.shape.is_respected_by(rect) }
-  }
+  claim result == @has_room_for(rect)
 
   not @features.any(feature => feature.shape.blocks(rect))
 }

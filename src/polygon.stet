@@ -2,12 +2,13 @@
 // the outside on the other. The rest of the program relies on that to tell which cells are clear.
 part proofs/polygon
 
-import ./geometry { Point, Rect, cell_size, round_down, round_up }
+import ./geometry { Point, Rect, Spot, cell_size, round_down, round_up }
 
 // An edge, with its ends in order of height.
 pub data Edge { low: Point, high: Point } where low.y <= high.y
 
 pub type Polygon { pub readonly corners: List<Point> } where corners.size >= 3
+  claim every index in 0..@corners.size { @corners[index] != corner_after(@corners, index) }
 
 pub type Flaw = too_few_corners | meets_itself(Edge, Edge)
 
@@ -59,9 +60,17 @@ fn Polygon.next(self, index: Int) -> Int {
 }
 
 // The edge from a corner to the next one.
-fn Polygon.edge(self, index: Int) -> Edge { edge_between(@corners[index], @corners[@next(index)]) }
+fn Polygon.edge(self, index: Int) -> Edge {
+  claim result == @outline()[index]
 
-pub fn Polygon.edges(self) -> List<Edge> { List.filled_by(@corners.size, index => @edge(index)) }
+  edge_between(@corners[index], @corners[@next(index)])
+}
+
+pub fn Polygon.edges(self) -> List<Edge> {
+  claim result == @outline()
+
+  List.filled_by(@corners.size, index => @edge(index))
+}
 
 // The smallest rectangle with whole-number corners around the polygon.
 pub fn Polygon.frame(self) -> Rect {
@@ -103,25 +112,65 @@ fn Polygon.check_is_simple(self) {
   }
 }
 
-// Whether a ray going left from the point crosses the edge from a to b.
-spec fn ray_crosses(a: Point, b: Point, point: Point) -> Bool {
-  (a.y <= point.y < b.y and (b.x - a.x) * (point.y - a.y) < (point.x - a.x) * (b.y - a.y))
-    or (b.y <= point.y < a.y and (a.x - b.x) * (point.y - b.y) < (point.x - b.x) * (a.y - b.y))
+spec fn corner_after(corners: [Point], index: Int) -> Point {
+  require 0 <= index < corners.size
+
+  if index + 1 == corners.size { corners[0] } else { corners[index + 1] }
 }
 
-// Whether it crosses an odd number of the first `count` edges.
-spec fn Polygon.has_odd_crossings(self, point: Point, count: Int) -> Bool {
-  require 0 <= count <= @corners.size
-  decreases count
+spec fn edge_after(corners: [Point], index: Int) -> Edge {
+  require 0 <= index < corners.size
 
-  if count == 0 { return false }
-  end = if count == @corners.size { @corners[0] } else { @corners[count] }
-  @has_odd_crossings(point, count - 1) != ray_crosses(@corners[count - 1], end, point)
+  (a, b) = (corners[index], corner_after(corners, index))
+  if a.y <= b.y { Edge { low: a, high: b } } else { Edge { low: b, high: a } }
 }
 
-// The usual definition of a point inside a polygon.
-pub spec fn Polygon.surrounds(self, point: Point) -> Bool {
-  @has_odd_crossings(point, @corners.size)
+pub spec fn Polygon.outline(self) -> [Edge] {
+  claim result.size == @corners.size
+  claim every index, edge in result { edge == edge_after(@corners, index) }
+
+  range_list(0, @corners.size).map(index => edge_after(@corners, index))
+}
+
+// Positive if the spot is to the right of the edge's line, negative to its left, and 0 on it.
+spec fn Edge.offset_of(self, spot: Spot) -> Int {
+  (spot.x - @low.x * spot.scale) * (@high.y - @low.y)
+    - (spot.y - @low.y * spot.scale) * (@high.x - @low.x)
+}
+
+// Whether the spot is on the edge, which includes its ends.
+spec fn Edge.has(self, spot: Spot) -> Bool {
+  @offset_of(spot) == 0
+    and min(@low.x, @high.x) * spot.scale <= spot.x <= max(@low.x, @high.x) * spot.scale
+    and @low.y * spot.scale <= spot.y <= @high.y * spot.scale
+}
+
+// Whether a ray going left from the spot crosses the edge.
+spec fn Edge.crosses_ray_from(self, spot: Spot) -> Bool {
+  @low.y * spot.scale <= spot.y < @high.y * spot.scale and @offset_of(spot) > 0
+}
+
+// The usual definition of being inside a polygon: the ray crosses an odd number of edges.
+spec fn Polygon.surrounds(self, spot: Spot) -> Bool {
+  @outline().count(edge => edge.crosses_ray_from(spot)) % 2 == 1
+}
+
+spec fn Polygon.has_on_outline(self, spot: Spot) -> Bool {
+  any edge in @outline() { edge.has(spot) }
+}
+
+// Whether all of the rectangle's interior is strictly inside the polygon.
+pub spec fn Polygon.encloses(self, rect: Rect) -> Bool {
+  every spot: Spot {
+    if rect.has_within(spot) { @surrounds(spot) and not @has_on_outline(spot) }
+  }
+}
+
+// Whether all of it is strictly outside.
+pub spec fn Polygon.avoids(self, rect: Rect) -> Bool {
+  every spot: Spot {
+    if rect.has_within(spot) { not @surrounds(spot) and not @has_on_outline(spot) }
+  }
 }
 
 // Where a rectangle's interior is. It's `across` if part of it is inside and part is outside.
@@ -154,24 +203,20 @@ fn Edge.stays_right_of(self, window: Window) -> Bool {
 }
 
 pub fn Polygon.position_of(self, rect: Rect) -> Position {
-  claim if result is not :across {
-    every point: Point {
-      if rect.has_within(point) { @surrounds(point) == (result is :inside) }
-    }
-  }
+  claim (result is :inside) == @encloses(rect)
+  claim (result is :outside) == @avoids(rect)
 
+  proof edges_give_position(self, rect)
   window = window_of(rect)
 
   // If no edge enters the window, all of it is on the same side. To find which, count the edges
   // that a ray crosses as it goes left from just above the window's bottom.
   var is_inside = false
   for index in 0..@corners.size {
-    invariant every point: Point {
-      if window.has(point) { @is_tracking(window, point, index, is_inside) }
-    }
+    invariant every edge in @outline()[..index] { not edge.enters(rect) }
+    invariant is_inside == (@outline()[..index].count(edge => edge.is_counted_for(rect)) % 2 == 1)
 
     edge = @edge(index)
-    proof edge_keeps_track(self, window, edge, index, is_inside)
     if not edge.is_level_with(window) { continue }
     if edge.stays_left_of(window) {
       if edge.low.y <= window.bottom { is_inside = not is_inside }
