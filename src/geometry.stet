@@ -77,6 +77,8 @@ pub spec fn Rect.has_within(self, spot: Spot) -> Bool {
     and @bottom * 1_000_000 * spot.scale < spot.y < @top * 1_000_000 * spot.scale
 }
 
+pub spec fn Rect.is_cell(self) -> Bool { @right == @left + 1 and @top == @bottom + 1 }
+
 pub spec fn Rect.cell_count(self) -> Int { (@right - @left) * (@top - @bottom) }
 
 // The order that results have to be in: largest, then lowest, then leftmost, and then widest.

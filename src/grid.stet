@@ -1,7 +1,9 @@
 // Finds the wholly clear cells of a plan, by scanning each shape a row at a time.
+part proofs/grid
+
 import ./geometry { Point, Rect, cell_size, round_down, round_up }
 import ./plan { Plan }
-import ./polygon { Edge, Polygon, Position }
+import ./polygon { Edge, Polygon, Position, edges_give_position, position_among }
 
 // `rows[0][0]` is the frame's bottom left cell, and is true if it's clear. Nothing outside the
 // frame is clear.
@@ -38,7 +40,17 @@ pub spec fn Grid.is_space(self, rect: Rect) -> Bool {
   @is_space_at(rect.left - x, rect.bottom - y, rect.right - x, rect.top - y)
 }
 
+spec fn Grid.has_clear(self, cell: Rect) -> Bool {
+  cell.is_cell()
+    and @frame.holds(cell)
+    and @rows[cell.bottom - @frame.bottom][cell.left - @frame.left]
+}
+
 pub fn Grid.all_clear(frame: Rect) -> Grid {
+  claim every cell: Rect {
+    result.has_clear(cell) == (cell.is_cell() and frame.holds(cell))
+  }
+
   Grid { frame, rows: List.filled(frame.height(), List.filled(frame.width(), true)) }
 }
 
@@ -56,6 +68,12 @@ pub fn Grid.rect_at(self, left: Int, bottom: Int, right: Int, top: Int) -> Rect 
 
 // Blocks the cells of row y from `from` up to `to`, any of which may be outside the frame.
 pub fn Grid.block(edit self, y: Int, from: Int, to: Int) {
+  claim @frame == old @frame
+  claim every cell: Rect {
+    @has_clear(cell)
+      == ((old self).has_clear(cell) and not (cell.bottom == y and from <= cell.left < to))
+  }
+
   start = max(from, @frame.left) - @frame.left
   end = min(to, @frame.right) - @frame.left
   if @frame.bottom <= y < @frame.top and start < end {
@@ -66,11 +84,16 @@ pub fn Grid.block(edit self, y: Int, from: Int, to: Int) {
 // The cells of one row that an edge passes through. There are none if it runs along a grid line.
 // Past the edge, inside and outside have changed places if it rises from the row's bottom or below.
 type Cut { from: Int, to: Int, switches_side: Bool }
+  claim @from <= @to
 
 fn cut_in_row(edge: Edge, y: Int) -> Cut {
+  proved require edge.low != edge.high, is_in_row(edge, y)
+  claim result.stands_for(edge, y)
+
   switches_side = edge.low.y <= y * cell_size
   rise = edge.high.y - edge.low.y
   if rise == 0 {
+    proof flat_cut_is_exact(edge, y)
     return Cut { from: round_down(edge.min_x()), to: round_up(edge.max_x()), switches_side }
   }
 
@@ -80,6 +103,7 @@ fn cut_in_row(edge: Edge, y: Int) -> Cut {
   run = i128(edge.high.x - edge.low.x)
   entry = start + run * (max(edge.low.y, y * cell_size) - edge.low.y)
   exit = start + run * (min(edge.high.y, (y + 1) * cell_size) - edge.low.y)
+  proof cut_is_exact(edge, y, entry, exit)
   Cut {
     from: Int(min(entry, exit).floor_div(denominator)),
     to: -Int((-max(entry, exit)).floor_div(denominator)),
@@ -89,47 +113,121 @@ fn cut_in_row(edge: Edge, y: Int) -> Cut {
 
 // Blocks each cell of a row that isn't wholly on the `free` side of the outline that made the cuts.
 fn Grid.block_row(edit self, y: Int, edit cuts: [Cut], free: Position) {
+  proved require free is not :across
+  claim @frame == old @frame
+  claim every cell: Rect {
+    @has_clear(cell)
+      == ((old self).has_clear(cell)
+        and (cell.bottom != y or position_by_cuts(old cuts, cell.left) == free))
+  }
+
   cuts.sort_by(cut => cut.from)
+  proof order_is_ignored(cuts, old cuts)
 
   var x = @frame.left, is_free = free is :outside
-  for cut in cuts {
+  for index, cut in cuts {
+    invariant is_free
+      == ((cuts[..index].count(it => it.switches_side) % 2 == 1) == (free is :inside))
+    invariant every cell: Rect {
+      @has_clear(cell)
+        == ((old self).has_clear(cell)
+          and (cell.bottom != y or cell.left >= x or position_by_cuts(cuts, cell.left) == free))
+    }
+
+    proof gap_is_on_one_side(cuts, index, x)
     @block(y, if is_free { max(x, cut.from) } else { x }, cut.to)
     x = max(x, cut.to)
     if cut.switches_side { is_free = not is_free }
   }
 
+  proof gap_is_on_one_side(cuts, cuts.size, x)
   if not is_free { @block(y, x, @frame.right) }
 }
 
-// Rows that the polygon doesn't reach are left alone. The boundary reaches every row.
+// Blocks each cell that isn't wholly on the `free` side of a polygon.
 fn Grid.block_polygon(edit self, polygon: Polygon, free: Position) {
+  proved require free is not :across
+  claim @frame == old @frame
+  claim every cell: Rect {
+    is_free = if free is :inside { polygon.encloses(cell) } else { polygon.avoids(cell) }
+    @has_clear(cell) == ((old self).has_clear(cell) and is_free)
+  } by {
+    edges_give_position(polygon, cell)
+  }
+
   var waiting = polygon.edges(), active = List<Edge>(), cuts = List<Cut>()
   waiting.sort_by_int(edge => -edge.low.y)
 
-  reach = polygon.frame()
-  for y in max(reach.bottom, @frame.bottom)..min(reach.top, @frame.top) {
+  // The rows that an obstacle doesn't reach are outside it, and can be left alone.
+  reach = if free is :outside { polygon.frame() } else { @frame }
+  (bottom, top) = (max(reach.bottom, @frame.bottom), min(reach.top, @frame.top))
+  spec var passed = List<Edge>()
+  for y in bottom..top {
+    invariant @frame == old @frame
+    invariant are_dealt_out(polygon.outline(), waiting, active, passed, y)
+    invariant every cell: Rect {
+      @has_clear(cell)
+        == ((old self).has_clear(cell)
+          and (not (bottom <= cell.bottom < y) or position_among(polygon.outline(), cell) == free))
+    }
+
     while waiting.last() is some(edge) and edge.low.y < (y + 1) * cell_size {
+      invariant are_dealt_out(polygon.outline(), waiting, active, passed, y)
+
       active.push(edge)
       _ = waiting.pop()
     }
 
+    proof ended_edges_pass(polygon.outline(), waiting, active, passed, y)
+    spec passed = active.filter(edge => edge.high.y <= y * cell_size) + passed
     active.retain(edge => edge.high.y > y * cell_size)
+
     cuts.clear()
-    for edge in active { cuts.push(cut_in_row(edge, y)) }
+    for index, edge in active {
+      invariant cuts.size == index and every i, cut in cuts { cut.stands_for(active[i], y) }
+
+      cuts.push(cut_in_row(edge, y))
+    }
+
+    proof row_has_every_cut(polygon.outline(), waiting, active, passed, cuts, y)
     @block_row(y, edit cuts, free)
   }
+
+  proof others_are_outside(polygon.outline(), reach)
 }
 
 // A point on a grid line blocks the cells on both sides of it.
 fn Grid.block_point(edit self, point: Point) {
+  claim @frame == old @frame
+  claim every cell: Rect {
+    @has_clear(cell) == ((old self).has_clear(cell) and not cell.holds_point(point))
+  }
+
   for y in round_up(point.y) - 1..=round_down(point.y) {
+    invariant every cell: Rect {
+      @has_clear(cell)
+        == ((old self).has_clear(cell) and not (cell.bottom < y and cell.holds_point(point)))
+    }
+
     @block(y, round_up(point.x) - 1, round_down(point.x) + 1)
   }
 }
 
 pub fn Grid.of(plan: Plan) -> Grid {
-  var grid = Grid.all_clear(plan.frame())
-  for feature in plan.features {
+  claim every cell: Rect {
+    result.has_clear(cell) == (cell.is_cell() and plan.has_room_for(cell))
+  }
+
+  frame = plan.frame()
+  var grid = Grid.all_clear(frame)
+  for index, feature in plan.features {
+    invariant every cell: Rect {
+      grid.has_clear(cell)
+        == (cell.is_cell()
+          and frame.holds(cell)
+          and every done in plan.features[..index] { done.shape.is_respected_by(cell) })
+    }
+
     match feature.shape {
       :boundary(polygon) => grid.block_polygon(polygon, free: :inside)
       :obstacle(polygon) => grid.block_polygon(polygon, free: :outside)

@@ -12,6 +12,10 @@ pub data Plan { features: List<Feature> }
 
 // The cells that the boundary may reach.
 pub fn Plan.frame(self) -> Rect {
+  claim every rect: Rect {
+    if @has_room_for(rect) { result.holds(rect) }
+  }
+
   for feature in @features {
     if feature.shape is :boundary(polygon) { return polygon.frame() }
   }

@@ -74,8 +74,22 @@ pub fn Polygon.edges(self) -> List<Edge> {
 
 // The smallest rectangle with whole-number corners around the polygon.
 pub fn Polygon.frame(self) -> Rect {
+  claim every edge in @outline() {
+    result.holds_point(edge.low) and result.holds_point(edge.high)
+  }
+
+  claim every rect: Rect {
+    if @encloses(rect) { result.holds(rect) }
+  } by {
+    frame_holds(self, result, rect)
+  }
+
   var low = @corners[0], high = @corners[0]
-  for corner in @corners {
+  for index, corner in @corners {
+    invariant every done in @corners[..index] {
+      low.x <= done.x <= high.x and low.y <= done.y <= high.y
+    }
+
     low = Point { x: min(low.x, corner.x), y: min(low.y, corner.y) }
     high = Point { x: max(high.x, corner.x), y: max(high.y, corner.y) }
   }
@@ -127,7 +141,9 @@ spec fn edge_after(corners: [Point], index: Int) -> Edge {
 
 pub spec fn Polygon.outline(self) -> [Edge] {
   claim result.size == @corners.size
-  claim every index, edge in result { edge == edge_after(@corners, index) }
+  claim every index, edge in result {
+    edge == edge_after(@corners, index) and edge.low != edge.high
+  }
 
   range_list(0, @corners.size).map(index => edge_after(@corners, index))
 }

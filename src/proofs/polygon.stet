@@ -246,3 +246,43 @@ proof fn outline_stays_out(polygon: Polygon, rect: Rect, spot: Spot) {
     corner => is_in_band(corner, rect, spot),
   )
 }
+
+// Above a frame, below it or to its left, the ray crosses nothing. To its right, it crosses the
+// outline going up as often as coming down.
+proof fn outside_frame(polygon: Polygon, frame: Rect, x: Int, y: Int) {
+  require every edge in polygon.outline() {
+    frame.holds_point(edge.low) and frame.holds_point(edge.high)
+  }
+
+  require not (frame.left * 1_000_000 <= x <= frame.right * 1_000_000
+    and frame.bottom * 1_000_000 <= y <= frame.top * 1_000_000)
+  claim not polygon.surrounds(Spot { x, y, scale: 1 })
+
+  spot = Spot { x, y, scale: 1 }
+  is_right = x > frame.right * 1_000_000
+
+  parities_agree(
+    polygon,
+    edge => edge.crosses_ray_from(spot),
+    _ => false,
+    corner => is_right and corner.y <= y,
+  )
+}
+
+proof fn frame_holds(polygon: Polygon, frame: Rect, rect: Rect) {
+  require every edge in polygon.outline() {
+    frame.holds_point(edge.low) and frame.holds_point(edge.high)
+  }
+
+  require polygon.encloses(rect)
+  claim frame.holds(rect)
+
+  x = if rect.left < frame.left { rect.left * 1_000_000 + 1 } else { rect.right * 1_000_000 - 1 }
+  y = if rect.bottom < frame.bottom {
+    rect.bottom * 1_000_000 + 1
+  } else {
+    rect.top * 1_000_000 - 1
+  }
+
+  if not frame.holds(rect) { outside_frame(polygon, frame, x, y) }
+}
