@@ -72,6 +72,10 @@ pub spec fn Rect.holds_point(self, point: Point) -> Bool {
 // however fine or far away, so no sliver is too thin to have one.
 pub spec data Spot { x: Int, y: Int, scale: Int } where scale > 0
 
+pub spec fn Spot.is_at(self, point: Point) -> Bool {
+  @x == point.x * @scale and @y == point.y * @scale
+}
+
 pub spec fn Rect.has_within(self, spot: Spot) -> Bool {
   @left * 1_000_000 * spot.scale < spot.x < @right * 1_000_000 * spot.scale
     and @bottom * 1_000_000 * spot.scale < spot.y < @top * 1_000_000 * spot.scale

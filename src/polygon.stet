@@ -1,6 +1,6 @@
 // Simple polygons. An outline never meets itself, so each edge has the inside on one side of it and
 // the outside on the other. The rest of the program relies on that to tell which cells are clear.
-part proofs/polygon
+part proofs/polygon, proofs/simple
 
 import ./geometry { Point, Rect, Spot, cell_size, round_down, round_up }
 
@@ -8,7 +8,7 @@ import ./geometry { Point, Rect, Spot, cell_size, round_down, round_up }
 pub data Edge { low: Point, high: Point } where low.y <= high.y
 
 pub type Polygon { pub readonly corners: List<Point> } where corners.size >= 3
-  claim every index in 0..@corners.size { @corners[index] != corner_after(@corners, index) }
+  claim has_no_repeats(@corners) and is_simple(@corners)
 
 pub type Flaw = too_few_corners | meets_itself(Edge, Edge)
 
@@ -33,6 +33,8 @@ fn Edge.straddles(self, other: Edge) -> Bool {
 }
 
 fn Edge.meets(self, other: Edge) -> Bool {
+  claim result == boxes_and_lines_meet(self, other)
+
   @min_x() <= other.max_x()
     and other.min_x() <= @max_x()
     and @low.y <= other.high.y
@@ -50,26 +52,25 @@ pub fn Polygon.new(take corners: List<Point>) -> Polygon {
   if corners.size > 1 and corners.first() == corners.last() { corners.truncate(corners.size - 1) }
   if corners.size < 3 { fail Flaw.too_few_corners }
 
-  polygon = Polygon { corners }
-  polygon.check_is_simple()
-  polygon
+  check_is_simple(corners)
+  Polygon { corners }
 }
 
-fn Polygon.next(self, index: Int) -> Int {
-  if index + 1 == @corners.size { 0 } else { index + 1 }
+fn next(corners: [Point], index: Int) -> Int {
+  if index + 1 == corners.size { 0 } else { index + 1 }
 }
 
 // The edge from a corner to the next one.
-fn Polygon.edge(self, index: Int) -> Edge {
-  claim result == @outline()[index]
+fn edge_at(corners: [Point], index: Int) -> Edge {
+  claim result == edge_after(corners, index)
 
-  edge_between(@corners[index], @corners[@next(index)])
+  edge_between(corners[index], corners[next(corners, index)])
 }
 
 pub fn Polygon.edges(self) -> List<Edge> {
   claim result == @outline()
 
-  List.filled_by(@corners.size, index => @edge(index))
+  List.filled_by(@corners.size, index => edge_at(@corners, index))
 }
 
 // The smallest rectangle with whole-number corners around the polygon.
@@ -102,34 +103,60 @@ pub fn Polygon.frame(self) -> Rect {
   }
 }
 
-fn Polygon.doubles_back_after(self, index: Int) -> Bool {
-  next = @next(index)
-  @edge(index).passes_through(@corners[@next(next)]) or @edge(next).passes_through(@corners[index])
+fn doubles_back_after(corners: [Point], index: Int) -> Bool {
+  proved require 0 <= index < corners.size, has_no_repeats(corners)
+  claim result or share_only_a_corner(corners, index, index_after(corners, index))
+
+  following = next(corners, index)
+  proof neighbors_part(corners, index)
+  edge_at(corners, index).passes_through(corners[next(corners, following)])
+    or edge_at(corners, following).passes_through(corners[index])
 }
 
-fn Polygon.check_is_simple(self) {
-  edges = @edges()
+fn check_is_simple(corners: [Point]) {
+  proved require has_no_repeats(corners)
+  claim if succeeds { is_simple(corners) }
+
+  edges = List.filled_by(corners.size, index => edge_at(corners, index))
   for index, edge in edges {
-    if @doubles_back_after(index) { fail Flaw.meets_itself(edge, edges[@next(index)]) }
+    invariant every done in 0..index {
+      share_only_a_corner(corners, done, index_after(corners, done))
+    }
+
+    if doubles_back_after(corners, index) {
+      fail Flaw.meets_itself(edge, edges[next(corners, index)])
+    }
   }
 
   // Going upward, each edge is only compared with those that start before it ends.
   upward = List.filled_by(edges.size, index => index).sorted_by(index => edges[index].low.y)
   for position, a in upward {
-    for b in upward[position + 1..] {
+    invariant every i in 0..position {
+      every j in i + 1..upward.size { keep_apart(corners, upward[i], upward[j]) }
+    }
+
+    for step, b in upward[position + 1..] {
+      invariant every j in position + 1..position + 1 + step { keep_apart(corners, a, upward[j]) }
+
       if edges[b].low.y > edges[a].high.y { break }
-      are_neighbors = @next(a) == b or @next(b) == a
+      are_neighbors = next(corners, a) == b or next(corners, b) == a
       if not are_neighbors and edges[a].meets(edges[b]) {
         fail Flaw.meets_itself(edges[a], edges[b])
       }
     }
   }
+
+  proof every_pair_was_tried(corners, upward)
+}
+
+spec fn index_after(corners: [Point], index: Int) -> Int {
+  if index + 1 == corners.size { 0 } else { index + 1 }
 }
 
 spec fn corner_after(corners: [Point], index: Int) -> Point {
   require 0 <= index < corners.size
 
-  if index + 1 == corners.size { corners[0] } else { corners[index + 1] }
+  corners[index_after(corners, index)]
 }
 
 spec fn edge_after(corners: [Point], index: Int) -> Edge {
@@ -159,6 +186,28 @@ spec fn Edge.has(self, spot: Spot) -> Bool {
   @offset_of(spot) == 0
     and min(@low.x, @high.x) * spot.scale <= spot.x <= max(@low.x, @high.x) * spot.scale
     and @low.y * spot.scale <= spot.y <= @high.y * spot.scale
+}
+
+spec fn has_no_repeats(corners: [Point]) -> Bool {
+  every index in 0..corners.size { corners[index] != corner_after(corners, index) }
+}
+
+// Whether two edges have no spot in common, apart from a corner where one follows the other.
+spec fn share_only_a_corner(corners: [Point], a: Int, b: Int) -> Bool {
+  opaque
+  0 <= a < corners.size and 0 <= b < corners.size and every spot: Spot {
+    if edge_after(corners, a).has(spot) and edge_after(corners, b).has(spot) {
+      (index_after(corners, a) == b and spot.is_at(corners[b]))
+        or (index_after(corners, b) == a and spot.is_at(corners[a]))
+    }
+  }
+}
+
+spec fn is_simple(corners: [Point]) -> Bool {
+  opaque
+  every b in 0..corners.size {
+    every a in 0..b { share_only_a_corner(corners, a, b) }
+  }
 }
 
 // Whether a ray going left from the spot crosses the edge.
@@ -232,7 +281,7 @@ pub fn Polygon.position_of(self, rect: Rect) -> Position {
     invariant every edge in @outline()[..index] { not edge.enters(rect) }
     invariant is_inside == (@outline()[..index].count(edge => edge.is_counted_for(rect)) % 2 == 1)
 
-    edge = @edge(index)
+    edge = edge_at(@corners, index)
     if not edge.is_level_with(window) { continue }
     if edge.stays_left_of(window) {
       if edge.low.y <= window.bottom { is_inside = not is_inside }

@@ -34,12 +34,6 @@ proof fn ended_edges_pass(
   spec kept = active.filter(edge => edge.high.y > y * cell_size)
   spec ended = active.filter(edge => edge.high.y <= y * cell_size)
   claim are_dealt_out(outline, waiting, kept, ended + passed, y)
-
-  permutation_partition(
-    active,
-    edge => edge.high.y > y * cell_size,
-    edge => edge.high.y <= y * cell_size,
-  )
 }
 
 spec fn Cut.enters(self, x: Int) -> Bool { @from <= x < @to }
