@@ -83,6 +83,13 @@ pub spec fn Rect.has_within(self, spot: Spot) -> Bool {
 
 pub spec fn Rect.is_cell(self) -> Bool { @right == @left + 1 and @top == @bottom + 1 }
 
+// Whether one straight cut makes these two of it, with the left or lower one first.
+pub spec fn Rect.splits_into(self, first: Rect, second: Rect) -> Bool {
+  (first.left, first.bottom, second.right, second.top) == (@left, @bottom, @right, @top)
+    and (((first.top, second.bottom) == (@top, @bottom) and first.right == second.left)
+      or ((first.right, second.left) == (@right, @left) and first.top == second.bottom))
+}
+
 pub spec fn Rect.cell_count(self) -> Int { (@right - @left) * (@top - @bottom) }
 
 // The order that results have to be in: largest, then lowest, then leftmost, and then widest.

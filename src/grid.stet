@@ -2,7 +2,7 @@
 part proofs/grid
 
 import ./geometry { Point, Rect, cell_size, round_down, round_up }
-import ./plan { Plan }
+import ./plan { Plan, parts_respect }
 import ./polygon { Edge, Polygon, Position, edges_give_position, position_among }
 
 // `rows[0][0]` is the frame's bottom left cell, and is true if it's clear. Nothing outside the
@@ -214,8 +214,8 @@ fn Grid.block_point(edit self, point: Point) {
 }
 
 pub fn Grid.of(plan: Plan) -> Grid {
-  claim every cell: Rect {
-    result.has_clear(cell) == (cell.is_cell() and plan.has_room_for(cell))
+  claim every rect: Rect { result.is_clear(rect) == plan.has_room_for(rect) } by {
+    cells_decide(result, plan, rect)
   }
 
   frame = plan.frame()

@@ -1,6 +1,6 @@
 // A plan is a boundary, with obstacles and points to avoid.
 import ./geometry { Point, Rect, Side }
-import ./polygon { Polygon }
+import ./polygon { Polygon, parts_decide }
 
 pub type Shape = boundary(Polygon) | obstacle(Polygon) | point(Point)
 
@@ -29,6 +29,16 @@ pub spec fn Shape.is_respected_by(self, rect: Rect) -> Bool {
     :boundary(polygon) => polygon.encloses(rect)
     :obstacle(polygon) => polygon.avoids(rect)
     :point(point) => not rect.holds_point(point)
+  }
+}
+
+pub proof fn parts_respect(shape: Shape, whole: Rect, first: Rect, second: Rect) {
+  require whole.splits_into(first, second)
+  claim shape.is_respected_by(whole)
+    == (shape.is_respected_by(first) and shape.is_respected_by(second))
+
+  if shape is :boundary(polygon) | :obstacle(polygon) {
+    parts_decide(polygon, whole, first, second)
   }
 }
 

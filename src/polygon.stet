@@ -1,6 +1,6 @@
 // Simple polygons. An outline never meets itself, so each edge has the inside on one side of it and
 // the outside on the other. The rest of the program relies on that to tell which cells are clear.
-part proofs/polygon, proofs/simple
+part proofs/polygon, proofs/simple, proofs/seams
 
 import ./geometry { Point, Rect, Spot, cell_size, round_down, round_up }
 

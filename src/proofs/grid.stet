@@ -156,3 +156,45 @@ proof fn others_are_outside(edges: [Edge], reach: Rect) {
     }
   }
 }
+
+// A grid that's right about each cell is right about each rectangle, a column or a row at a time.
+proof fn cells_decide(grid: Grid, plan: Plan, rect: Rect) {
+  require every cell: Rect {
+    grid.has_clear(cell) == (cell.is_cell() and plan.has_room_for(cell))
+  }
+
+  decreases (rect.right - rect.left) + (rect.top - rect.bottom)
+  claim grid.is_clear(rect) == plan.has_room_for(rect)
+
+  if rect.is_cell() {} else {
+    is_wide = rect.right - rect.left > 1
+    first = if is_wide {
+      Rect { ..rect, right: rect.left + 1 }
+    } else {
+      Rect { ..rect, top: rect.bottom + 1 }
+    }
+
+    second = if is_wide {
+      Rect { ..rect, left: rect.left + 1 }
+    } else {
+      Rect { ..rect, bottom: rect.bottom + 1 }
+    }
+
+    cells_decide(grid, plan, first)
+    cells_decide(grid, plan, second)
+    parts_agree(grid, plan, rect, first, second)
+  }
+}
+
+proof fn parts_agree(grid: Grid, plan: Plan, whole: Rect, first: Rect, second: Rect) {
+  require whole.splits_into(first, second)
+  claim grid.is_clear(whole) == (grid.is_clear(first) and grid.is_clear(second))
+  claim plan.has_room_for(whole) == (plan.has_room_for(first) and plan.has_room_for(second))
+
+  prove every feature in plan.features {
+    feature.shape.is_respected_by(whole)
+      == (feature.shape.is_respected_by(first) and feature.shape.is_respected_by(second))
+  } by {
+    parts_respect(feature.shape, whole, first, second)
+  }
+}
