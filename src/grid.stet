@@ -218,6 +218,10 @@ pub fn Grid.of(plan: Plan) -> Grid {
     cells_decide(result, plan, rect)
   }
 
+  claim every rect: Rect { result.is_space(rect) == plan.has_space(rect) } by {
+    spaces_agree(result, plan, rect)
+  }
+
   frame = plan.frame()
   var grid = Grid.all_clear(frame)
   for index, feature in plan.features {

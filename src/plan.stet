@@ -57,6 +57,13 @@ pub spec fn Plan.has_room_for(self, rect: Rect) -> Bool {
   every feature in @features { feature.shape.is_respected_by(rect) }
 }
 
+// Whether it has room for the rectangle, and for no larger one around it.
+pub spec fn Plan.has_space(self, rect: Rect) -> Bool {
+  @has_room_for(rect) and every larger: Rect {
+    if larger.holds(rect) and larger != rect { not @has_room_for(larger) }
+  }
+}
+
 pub fn Plan.is_clear(self, rect: Rect) -> Bool {
   claim result == @has_room_for(rect)
 

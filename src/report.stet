@@ -3,18 +3,41 @@ import ./geometry { Rect, Side }
 import ./grid { Grid }
 import ./plan { Plan }
 import ./query { Query }
-import ./search { Count, Placement, best_placements }
+import ./search { Count, Placement, accounts_for, best_placements, is_ranked }
 
-// The search only sees cells. Each answer is checked against the shapes themselves, by other code.
 pub fn solve(plan: Plan, query: Query, count: Count) -> List<Placement> {
+  // No result does any harm, and each meets the conditions.
   claim every placement in result {
     every feature in plan.features { feature.shape.is_respected_by(placement.rect) }
   }
 
   claim every placement in result { query.allows(placement.rect) }
 
+  // Nobody can find a better rectangle than the first, or find any if the list is empty.
+  claim every rival: Rect {
+    if plan.has_room_for(rival) and query.allows(rival) {
+      result.first() is some(first) and (first.rect == rival or first.rect.beats(rival))
+    }
+  }
+
+  // Each result is the best in a space that can't grow, and no such space is passed over.
+  claim is_ranked(result) and result.size <= count
+  claim every placement in result {
+    plan.has_space(placement.space) and query.is_best_in(placement.space, placement.rect)
+  }
+
+  claim every space: Rect {
+    every rect: Rect {
+      if plan.has_space(space) and query.is_best_in(space, rect) {
+        accounts_for(result, count, rect)
+      }
+    }
+  }
+
   found = best_placements(Grid.of(plan), query, count)
   for placement in found {
+    // So none of the claims rests on the check below, which only backs up the proof.
+    prove plan.has_room_for(placement.space)
     if not plan.is_clear(placement.space) { panic("the cells disagree with the plan's shapes") }
   }
 

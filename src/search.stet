@@ -14,14 +14,14 @@ pub data Placement { rect: Rect, space: Rect }
 // The larger comes first, then the lower, then the one further left, and then the wider.
 fn rank(rect: Rect) -> (Int, Int, Int, Int) { (-rect.area(), rect.bottom, rect.left, rect.top) }
 
-spec fn is_ranked(list: [Placement]) -> Bool {
+pub spec fn is_ranked(list: [Placement]) -> Bool {
   every j in 0..list.size {
     every i in 0..j { list[i].rect.beats(list[j].rect) }
   }
 }
 
 // Whether a rectangle is on the list, or the list starts with `count` better ones.
-spec fn accounts_for(list: [Placement], count: Int, rect: Rect) -> Bool {
+pub spec fn accounts_for(list: [Placement], count: Int, rect: Rect) -> Bool {
   (any placement in list { placement.rect == rect })
     or (0 < count <= list.size and is_ranked(list[..count]) and list[count - 1].rect.beats(rect))
 }
