@@ -83,6 +83,14 @@ pub spec fn Rect.has_within(self, spot: Spot) -> Bool {
 
 pub spec fn Rect.is_cell(self) -> Bool { @right == @left + 1 and @top == @bottom + 1 }
 
+// Whether moving one side out by a step gives `grown`.
+pub spec fn Rect.grows_into(self, grown: Rect, side: Side) -> Bool {
+  grown.left == @left - Int(side is :left)
+    and grown.right == @right + Int(side is :right)
+    and grown.bottom == @bottom - Int(side is :bottom)
+    and grown.top == @top + Int(side is :top)
+}
+
 // Whether one straight cut makes these two of it, with the left or lower one first.
 pub spec fn Rect.splits_into(self, first: Rect, second: Rect) -> Bool {
   (first.left, first.bottom, second.right, second.top) == (@left, @bottom, @right, @top)

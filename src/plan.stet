@@ -1,4 +1,6 @@
 // A plan is a boundary, with obstacles and points to avoid.
+part proofs/plan
+
 import ./geometry { Point, Rect, Side }
 import ./polygon { Polygon, parts_decide }
 
@@ -32,16 +34,6 @@ pub spec fn Shape.is_respected_by(self, rect: Rect) -> Bool {
   }
 }
 
-pub proof fn parts_respect(shape: Shape, whole: Rect, first: Rect, second: Rect) {
-  require whole.splits_into(first, second)
-  claim shape.is_respected_by(whole)
-    == (shape.is_respected_by(first) and shape.is_respected_by(second))
-
-  if shape is :boundary(polygon) | :obstacle(polygon) {
-    parts_decide(polygon, whole, first, second)
-  }
-}
-
 // A rectangle may touch the boundary and obstacles, but not a point to avoid.
 pub fn Shape.blocks(self, rect: Rect) -> Bool {
   claim result == not @is_respected_by(rect)
@@ -72,6 +64,19 @@ pub fn Plan.is_clear(self, rect: Rect) -> Bool {
 
 // Everything that keeps one side of a rectangle from moving out by a step, in the plan's order.
 pub fn Plan.stops(self, rect: Rect, side: Side) -> List<Feature> {
+  proved require @has_room_for(rect)
+  claim every grown: Rect {
+    if rect.grows_into(grown, side) {
+      result == @features.filter(feature => not feature.shape.is_respected_by(grown))
+    }
+  } by {
+    strip_decides(self, rect, rect.strip_beyond(side), grown)
+  }
+
+  // Every side of a space has something to name.
+  claim if @has_space(rect) { not result.is_empty() }
+
   strip = rect.strip_beyond(side)
+  proof strip_decides(self, rect, strip, box_around(rect, strip))
   @features.filter(feature => feature.shape.blocks(strip))
 }

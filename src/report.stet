@@ -50,6 +50,8 @@ fn rect_text(rect: Rect) -> Text {
 }
 
 fn stops_text(plan: Plan, space: Rect, side: Side) -> Text {
+  proved require plan.has_space(space)
+
   stops = plan.stops(space, side)
   if stops.is_empty() { panic("a space could grow") }
   stops.map(stop => "{stop.name} (line {stop.line})").join(", ")
@@ -57,6 +59,8 @@ fn stops_text(plan: Plan, space: Rect, side: Side) -> Text {
 
 // One entry of the list. Positions start at 1.
 pub fn describe(plan: Plan, position: Int, placement: Placement) -> Text {
+  proved require plan.has_space(placement.space)
+
   Placement { rect, space } = placement
   var text = "{position}. {rect_text(rect)}\n"
   if rect != space { text.add("   in the space {rect_text(space)}\n") }
