@@ -34,6 +34,19 @@ fn complain(exit_code: u8, message: Str) -> u8 {
 }
 
 fn main() -> u8 {
+  // The search is for just what was asked, in the plan that was read.
+  claim before report.solve(searched, asked, count) {
+    (any plan_file.read(_) returned given { given == searched })
+      and any cli.read<Options>(_, _, _, _, _) returned given {
+        asked.include == given.include and asked.ratio == given.ratio and count == given.top
+      }
+  }
+
+  // It says that nothing fits exactly when the search found nothing.
+  claim every report.solve(_, _, _) returned placements {
+    (result == nothing_fits) == placements.is_empty()
+  }
+
   options = cli.read<Options>("freerect") catch e { return cli.report(e) }
   input = io.reader_or_stdin(options.plan?.path()).read_all() catch e {
     return complain(bad_input, "{e}")
