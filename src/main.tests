@@ -1,9 +1,11 @@
 // These tests run the real main on a simulated machine.
 import server/scenarios { CommandResult, run_command }
+import ./exact_model
 import ./geometry { Rect, Side }
 import ./model
-import ./plan { Plan }
-import ./samples { any_plan, any_point }
+import ./plan { Plan, Shape }
+import ./samples { any_plan, any_point, any_point_in, any_rough_plan, any_site }
+import ./search { Placement }
 
 const room = """
   boundary 0,0 12,0 10,6 0,6
@@ -119,14 +121,14 @@ fn expected_rect(rect: Rect) -> Text {
   "{right - left} x {top - bottom}, area {model.area(rect)}, from {left},{bottom} to {right},{top}"
 }
 
-fn expected_list(plan: Plan, query: Query) -> Text {
+fn expected_list(plan: Plan, placements: [Placement], blocks: fn(Shape, Rect) -> Bool) -> Text {
   var text = ""
-  for index, found in model.placements(plan, query) {
+  for index, found in placements {
     text.add("{index + 1}. {expected_rect(found.rect)}\n")
     if found.rect != found.space { text.add("   in the space {expected_rect(found.space)}\n") }
     for side in Side.all {
       grown = model.grown(found.space, side)
-      stops = plan.features.filter(feature => model.blocks(feature.shape, grown))
+      stops = plan.features.filter(feature => blocks(feature.shape, grown))
       text.add("   {side.name}:".pad_end(11))
       text.add(stops.map(stop => "{stop.name} (line {stop.line})").join(", ") + "\n")
     }
@@ -150,10 +152,38 @@ test "the whole output is the model's" (extra_corners: u8, has_point: Bool, has_
     arguments += " --ratio 4:2"
   }
 
-  expected = expected_list(plan, query)
+  expected = expected_list(plan, model.placements(model.clear_rects(plan), query), model.blocks)
   with_tool(() => {
     result = run_command(arguments, input: plan_text(plan))
     expect result.stdout == expected
     expect result.exit_code == if expected.is_empty() { 1 } else { 0 }
+  })
+}
+
+type Top = Int where 1 <= it <= 40
+type Part = Int where 1 <= it <= 4
+
+test "the whole output is the exact model's, on rough plans" (
+  dents: u8,
+  top: Top,
+  parts: (Part, Part),
+) with scenarios {
+  site = any_site()
+  plan = any_rough_plan(site, dents)
+  clear = exact_model.clear_rects(plan, site)
+  (point, ratio) = (any_point_in(site), Ratio(parts.0, parts.1))
+  (include_option, ratio_option) = ("--include {point}", "--ratio {parts.0}:{parts.1}")
+  with_tool(() => {
+    for (options, query) in [
+      ("", Query {}),
+      (include_option, Query { include: point }),
+      (ratio_option, Query { ratio }),
+      ("{include_option} {ratio_option}", Query { include: point, ratio }),
+    ] {
+      placements = model.placements(clear, query)
+      result = run_command("--top {top} {options}", input: plan_text(plan))
+      expect result.stdout == expected_list(plan, placements.first_items(top), exact_model.blocks)
+      expect result.exit_code == if placements.is_empty() { 1 } else { 0 }
+    }
   })
 }

@@ -45,8 +45,8 @@ fn shared_area(outline: [Point], rect: Rect) -> F64 {
 pub fn area(rect: Rect) -> Int { (rect.right - rect.left) * (rect.top - rect.bottom) }
 
 pub fn includes(rect: Rect, point: Point) -> Bool {
-  at = in_cells(point)
-  F64(rect.left) <= at[0] <= F64(rect.right) and F64(rect.bottom) <= at[1] <= F64(rect.top)
+  rect.left * 1_000_000 <= point.x <= rect.right * 1_000_000
+    and rect.bottom * 1_000_000 <= point.y <= rect.top * 1_000_000
 }
 
 pub fn blocks(shape: Shape, rect: Rect) -> Bool {
@@ -90,11 +90,6 @@ pub fn clear_rects(plan: Plan) -> List<Rect> {
   rects
 }
 
-// Every clear rectangle that can't grow, best first.
-pub fn spaces(plan: Plan) -> List<Rect> {
-  clear_rects(plan).filter(rect => Side.all.all(side => not is_clear(plan, grown(rect, side))))
-}
-
 pub fn holds(outer: Rect, inner: Rect) -> Bool {
   outer.left <= inner.left
     and inner.right <= outer.right
@@ -102,11 +97,15 @@ pub fn holds(outer: Rect, inner: Rect) -> Bool {
     and inner.top <= outer.top
 }
 
-// The best qualifying rectangle of each space, best first and with no repeats.
-pub fn placements(plan: Plan, query: Query) -> List<Placement> {
-  qualifying = clear_rects(plan).filter(rect => qualifies(rect, query))
+// Given every clear rectangle, finds the best qualifying one in each that can't grow. They're best
+// first, with no repeats.
+pub fn placements(take clear: List<Rect>, query: Query) -> List<Placement> {
+  clear.sort_with(is_better)
+  known = Set.of(clear)
+  qualifying = clear.filter(rect => qualifies(rect, query))
   var found = List<Placement>()
-  for space in spaces(plan) {
+  for space in clear {
+    if Side.all.any(side => known.has(grown(space, side))) { continue }
     rect = qualifying.first_where(it => holds(space, it)) else continue
     if not found.any(earlier => earlier.rect == rect) { found.push(Placement { rect, space }) }
   }

@@ -77,3 +77,89 @@ pub fn every_rect(limit: Int) -> List<Rect> {
 
   rects
 }
+
+const furthest = 1_000_000_000
+
+// Where a rough plan lies: around 0, against either end of the range of numbers, or anywhere.
+pub fn any_site() -> Rect {
+  (width, height) = (4 + Sim.below(21), 4 + Sim.below(21))
+  (left, bottom) = (any_start(width), any_start(height))
+  Rect { left, bottom, right: left + width, top: bottom + height }
+}
+
+fn any_start(size: Int) -> Int {
+  match Sim.below(4) {
+    0 => -Sim.below(size)
+    1 => -furthest
+    2 => furthest - size
+    else => Sim.below(2 * furthest - size) - furthest
+  }
+}
+
+// On a grid line, a millionth to either side of it, or anywhere in the next cell.
+fn any_near(line: Int, low: Int, high: Int) -> Int {
+  offset = match Sim.below(5) {
+    0 => -1
+    1 => 1
+    2 => Sim.below(cell_size)
+    else => 0
+  }
+
+  (line * cell_size + offset).clamp(low * cell_size, high * cell_size)
+}
+
+fn any_point_near(x: Int, y: Int, site: Rect) -> Point {
+  Point { x: any_near(x, site.left, site.right), y: any_near(y, site.bottom, site.top) }
+}
+
+pub fn any_point_in(site: Rect) -> Point {
+  x = site.left + Sim.below(site.right - site.left + 1)
+  any_point_near(x, site.bottom + Sim.below(site.top - site.bottom + 1), site)
+}
+
+// Nearly fills the site, but for up to `dents` more corners.
+fn any_room(site: Rect, dents: Int) -> Polygon {
+  Rect { left, bottom, right, top } = site
+  box = [(left, bottom), (right, bottom), (right, top), (left, top)]
+  var polygon = Polygon(box.map(((x, y)) => any_point_near(x, y, site))) catch _ {
+    return any_room(site, dents)
+  }
+
+  for _ in 0..dents {
+    var corners = copy polygon.corners
+    corners.insert(Sim.below(corners.size), any_point_in(site))
+    polygon = Polygon(corners) catch _ { continue }
+  }
+
+  polygon
+}
+
+fn any_obstacle(site: Rect) -> Polygon? {
+  (a, b) = (any_point_in(site), any_point_in(site))
+  (x, y) =
+    (site.left + Sim.below(site.right - site.left), site.bottom + Sim.below(site.top - site.bottom))
+  everywhere = rect(-furthest, -furthest, furthest, furthest)
+  corners: List<Point> = match Sim.below(4) {
+    // A sliver that's a millionth wide, and a spike from far away.
+    0 => [a, b, Point { x: b.x - b.x.sign(), y: b.y }]
+    1 => [a, any_point_near(a.x / cell_size, a.y / cell_size + 1, site), any_point_in(everywhere)]
+    else => return any_room(
+      rect(x, y, min(x + 1 + Sim.below(4), site.right), min(y + 1 + Sim.below(4), site.top)),
+      Sim.below(3),
+    )
+  }
+
+  Polygon(corners) catch _ { return none }
+}
+
+// A plan of up to 8 obstacles and 6 points, full of near misses. Its boundary is within the site.
+pub fn any_rough_plan(site: Rect, dents: u8) -> Plan {
+  var shapes: List<Shape> = [:boundary(any_room(site, dents % 8))]
+  for _ in 0..Sim.below(9) {
+    if any_obstacle(site) is some(polygon) { shapes.push(:obstacle(polygon)) }
+  }
+
+  for _ in 0..Sim.below(7) { shapes.push(:point(any_point_in(site))) }
+  shapes.swap(0, Sim.below(shapes.size))
+  plan_of(shapes)
+}

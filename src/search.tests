@@ -46,7 +46,7 @@ test "the list is the start of the model's" (extra_corners: u8, count: Few, part
     for ratio in [none, some(Ratio(parts.0, parts.1))] {
       query = Query { include, ratio }
       found = best_placements(Grid.of(plan), query, count)
-      expect found == model.placements(plan, query).first_items(count)
+      expect found == model.placements(model.clear_rects(plan), query).first_items(count)
       expect found.first()?.rect
         == model.clear_rects(plan).first_where(it => model.qualifies(it, query))
     }

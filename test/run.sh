@@ -23,6 +23,14 @@ expect_first "2000 x 2000, area 4000000, from 1000,1000 to 3000,3000" diamond --
 expect_first "2560 x 1440, area 3686400, from 720,1280 to 3280,2720" diamond --ratio 16:9
 expect_first "3000 x 1000, area 3000000, from 500,1500 to 3500,2500" diamond --include 3500,2000
 
+# The same diamond at the end of the range of numbers. With its left corner a millionth further in,
+# each rectangle that touched a side there loses a column.
+far="999998000,-1000000000 1000000000,-999998000 999998000,-999996000"
+echo "boundary $far 999996000,-999998000" > far
+expect_first "2000 x 2000, area 4000000, from 999997000,-999999000 to 999999000,-999997000" far
+echo "boundary $far 999996000.000001,-999998000" > nudged
+expect_first "1999 x 2000, area 3998000, from 999997001,-999999000 to 999999000,-999997000" nudged
+
 # Thin diagonal obstacles leave millions of tiny spaces, nearly all tied.
 square="boundary 0,0 4000,0 4000,4000 0,4000"
 echo "$square" > stripes
