@@ -9,6 +9,19 @@ test read_number {
   ""              => none
 }
 
+type Digit = Int where 1 <= it <= 9
+
+test "a number is read exactly, and a seventh decimal place is refused" (
+  units: Millionths,
+  digit: Digit,
+) {
+  sign = if units < 0 { "-" } else { "" }
+  text = "{sign}{units.abs() / 1_000_000}.{(units.abs() % 1_000_000).zero_pad(6)}"
+  expect read_number(text) == units
+  expect read_number("{text}0") == units
+  expect read_number("{text}{digit}") is none
+}
+
 test "a point is two numbers and a comma" {
   expect Point.read("3,-4.5") == Point { x: 3_000_000, y: -4_500_000 }
   expect Point.read(each("3", "3,", ",4", "3,4,5", "3, 4", "a,b")) is none

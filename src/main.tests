@@ -4,7 +4,7 @@ import ./exact_model
 import ./geometry { Rect, Side }
 import ./model
 import ./plan { Plan, Shape }
-import ./samples { any_plan, any_point, any_point_in, any_rough_plan, any_site }
+import ./samples { any_plan, any_point, any_point_in, any_rough_plan, any_site, as_written }
 import ./search { Placement }
 
 const room = """
@@ -104,12 +104,7 @@ test "it exits with 2 for a bad plan or a bad option" with scenarios {
 fn plan_text(plan: Plan) -> Text {
   var text = ""
   for feature in plan.features {
-    (keyword, points) = match feature.shape {
-      :boundary(polygon) => ("boundary", copy polygon.corners)
-      :obstacle(polygon) => ("obstacle", copy polygon.corners)
-      :point(point) => ("point", List.filled(1, point))
-    }
-
+    (keyword, points) = as_written(feature.shape)
     text.add("{keyword} {feature.name}: {points.map(point => "{point}").join(" ")}\n")
   }
 

@@ -1,4 +1,5 @@
-import ./samples { outline, point }
+import sim
+import ./samples { any_rough_plan, any_site, as_written, outline, point }
 
 test "every part of the format is read" {
   text = """
@@ -53,4 +54,48 @@ test "only the boundary has a limit on its size" {
     == "line 1: the boundary spans 20001 x 4 cells, and the most is 20000 each way"
   expect refusal("boundary 0,0 4,0 0,20001")
     == "line 1: the boundary spans 4 x 20001 cells, and the most is 20000 each way"
+}
+
+// Writes a plan as a person might, and says which line each feature starts on.
+fn written(plan: Plan) -> (List<Text>, List<Feature>) {
+  var lines = List<Text>(), features = List<Feature>()
+  for index, feature in plan.features {
+    (keyword, points) = as_written(feature.shape)
+    if Sim.below(3) == 0 { lines.push(sim.one_of(["", "  # point 1,1"])) }
+    is_named = Sim.below(2) == 0
+    name = if is_named { "no. {index}" } else { "{keyword}" }
+    features.push(Feature { shape: feature.shape, name, line: lines.size + 1 })
+
+    var line = if is_named { "{keyword} {name}:" } else { "{keyword}" }
+    for at in points {
+      if Sim.below(4) == 0 {
+        lines.push(line)
+        line = sim.one_of(["{at}", "  {at}"])
+      } else {
+        line += sim.one_of([" {at}", "\t{at}"])
+      }
+    }
+
+    lines.push(line)
+  }
+
+  (lines, features)
+}
+
+test "a plan reads back the same, however it's laid out" (dents: u8) {
+  (lines, features) = written(any_rough_plan(any_site(), dents))
+  for ending in ["\n", "\r\n", " # note: 1,1\n", "#\r\n"] {
+    expect read(lines.join(ending)).features == features
+  }
+}
+
+test "a bad number on any line is refused, with that line" (dents: u8) {
+  (lines, _) = written(any_rough_plan(any_site(), dents))
+  word = sim.one_of(["1,0.0000001", "-1000000000.000001,0", "1,2,3", "4", "1,1e-7", "1O,1"])
+  for index, line in lines {
+    if not line.has(',') or line.has('#') { continue }
+    var damaged = copy lines
+    damaged[index] = "{line} {word}"
+    expect refusal(damaged.join("\n")) == "line {index + 1}: \"{word}\" {point_rule}"
+  }
 }

@@ -23,6 +23,15 @@ pub fn plan_of(shapes: [Shape]) -> Plan {
   Plan { features }
 }
 
+// The keyword and the points that give a shape in a plan's text.
+pub fn as_written(shape: Shape) -> (Text, List<Point>) {
+  match shape {
+    :boundary(polygon) => ("boundary", copy polygon.corners)
+    :obstacle(polygon) => ("obstacle", copy polygon.corners)
+    :point(at) => ("point", List.filled(1, at))
+  }
+}
+
 // Generated shapes lie within this many cells of 0.
 pub const reach = 4
 
