@@ -55,7 +55,14 @@ fn read_entries(input: [u8]) -> List<Entry> {
   var entries = List<Entry>(), line = 0
   for bytes in (input.strip_prefix("\u{feff}") else input).split('\n') {
     line += 1
-    (before_comment, _) = bytes.cut('#')
+    (before_comment, comment) = bytes.trim_end().cut('#')
+
+    // An editor would show what follows it as a line of its own, which may be an obstacle.
+    if comment?.has('\r') == true {
+      message = "a comment has a carriage return in it, but lines must end with a line feed"
+      fail Mistake { line, message }
+    }
+
     text = before_comment.trim().utf8() else fail Mistake { line, message: "this isn't UTF-8" }
     if text.is_empty() { continue }
 

@@ -99,3 +99,10 @@ test "a bad number on any line is refused, with that line" (dents: u8) {
     expect refusal(damaged.join("\n")) == "line {index + 1}: \"{word}\" {point_rule}"
   }
 }
+
+test "a line that ends with only a carriage return can't hide the next in its comment" {
+  message = "a comment has a carriage return in it, but lines must end with a line feed"
+  expect refusal("boundary 0,0 4,0 0,4 # hall\robstacle 0,0 1,0 0,1\r") == "line 1: {message}"
+  expect refusal("boundary 0,0 4,0 0,4\n# drains\rpoint 1,1\n") == "line 2: {message}"
+  expect refusal("boundary 0,0 4,0 0,4 # hall\r\r\n#\r") == "accepted"
+}
