@@ -48,11 +48,23 @@ A plan comes from a file or standard input. It has one `boundary`, and any numbe
 - Numbers have up to 6 decimal places, and are within a billion of 0. The boundary may span up to 20,000 cells each way, at a byte of memory for each cell. A plan that's 4,000 across takes about a second or less.
 
 ## What's proved
-Once the clear cells have been found, these are proved for every grid:
-- The first result is the largest rectangle of clear cells that meets your conditions, with ties settled as above. If there's any such rectangle, there is a result.
-- Every result has the proportion and includes the point that you asked for. It's the best such rectangle in a space of clear cells that can't grow.
+The proofs start from the plan and the options as they were read, and end at the results before they're printed. They call a rectangle *clear* if it doesn't touch a point to avoid, and everything within its edges is strictly inside the boundary and strictly outside every obstacle. That covers every fraction of a cell, and not just six decimal places.
+
+For every plan:
+- Every result is clear, has the proportion that you asked for and includes the point that you asked for.
+- The first result is the largest clear rectangle with whole-number corners that meets your conditions, with ties settled as above. The command exits with 1 after a search exactly when there's no such rectangle.
+- Each result is the best such rectangle in a space, which is a clear rectangle that no larger one holds.
 - The list is in order, has no repeats, and leaves out a space's best rectangle only if it's full of better ones.
+- A side's stops are just the shapes that the space wouldn't be clear of if that side moved out by a cell, in the plan's order. Every side has at least one.
+- No outline that's accepted crosses or touches itself.
 
-**Checked on every run:** before anything is printed, each result is checked against the shapes themselves, and the program stops if one fails. It's proved that a rectangle which passes doesn't touch a point to avoid, and that every point within it, to six decimal places, is inside the boundary and outside every obstacle. That each side has a stop is checked as it's printed.
+These are about runs that finish. It isn't proved that the program never stops on an overflow or for lack of memory.
 
-**Only tested:** finding the clear cells, naming the stops, reading plans and options, refusing outlines that meet themselves, and printing. Generated plans are compared with a slow model that clips polygons and tries every rectangle, and test/run.sh runs plans at full size.
+**Also checked on every run:** before anything is printed, each result is checked against the shapes themselves, and each side is checked to have a stop as it's printed. The program stops if one fails. No proof relies on these checks.
+
+**Only tested:**
+- Reading plans and options: that numbers and corners are read as written, that a good plan is accepted, and that a mistake is refused with its line.
+- Printing, and the other exit codes.
+- Which space is shown when several give the same rectangle.
+
+The whole output is compared with two slow models that try every rectangle. One clips polygons and measures areas, on small plans. The other is exact, and gets plans up to 24 cells across, anywhere in the range of numbers, with slivers and misses by a millionth. test/run.sh runs plans at full size.
