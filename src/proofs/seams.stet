@@ -61,6 +61,8 @@ proof fn is_on_level_seam(whole: View, seam: Int) {
   require not View { ..whole, top: seam }.enters(), not View { ..whole, bottom: seam }.enters()
   claim whole.rise == 0 and seam == 0
 
+  // The same holds of its right, in a mirror.
+  stays_left_of_whole(whole, seam)
   stays_left_of_whole(whole.mirrored(), seam)
 }
 
@@ -117,7 +119,7 @@ proof fn edge_beside_level_step(edge: Edge, whole: Rect, first: Rect, second: Re
     is_to_one_side(edge, second, step.after)
     if edge.is_right_of(first) and edge.is_left_of(second) {
       is_on_upright_seam(view_of(edge, first), view_of(edge, second))
-    } else if edge.is_left_of(first) {}
+    }
   }
 }
 
