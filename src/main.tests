@@ -101,6 +101,19 @@ test "it exits with 2 for a bad plan or a bad option" with scenarios {
   })
 }
 
+test "points before a colon aren't taken for a name" with scenarios {
+  message = "looks like a point, but it's in the name before the colon"
+  with_tool(() => {
+    // This is what `cat` makes of two files if the first has no final line feed.
+    expect run_command("", input: "boundary 0,0 9,0 9,9 0,9obstacle pillar: 2,2 6,2 6,6 2,6")
+      == refused(2, "line 1: \"0,0\" {message}")
+    expect run_command("", input: "{room}\nobstacle 4,1 8,1: 8,5 6,6 4,5")
+      == refused(2, "line 4: \"4,1\" {message}")
+    expect run_command("", input: "{room}\npoint 5,3point drain: 1,5")
+      == refused(2, "line 4: \"5,3point\" {message}")
+  })
+}
+
 fn plan_text(plan: Plan) -> Text {
   var text = ""
   for feature in plan.features {
