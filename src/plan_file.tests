@@ -100,6 +100,21 @@ test "a bad number on any line is refused, with that line" (dents: u8) {
   }
 }
 
+fn points_in(features: [Feature]) -> List<Point> {
+  features.flat_map(feature => as_written(feature.shape).1)
+}
+
+test "no slip between two words loses a point without a refusal" (dents: u8) {
+  (lines, features) = written(any_rough_plan(any_site(), dents))
+  text = lines.filter(line => not line.has('#')).join("\n")
+  for at, byte in text.bytes {
+    if not byte.is_space() { continue }
+    slip = sim.one_of(["", " ", "\n", ":", ": ", " pillar: "])
+    plan = read(text[..at] + slip + text[at + 1..]) catch _ { continue }
+    expect points_in(plan.features) == points_in(features)
+  }
+}
+
 test "a line that ends with only a carriage return can't hide the next in its comment" {
   message = "a comment has a carriage return in it, but lines must end with a line feed"
   expect refusal("boundary 0,0 4,0 0,4 # hall\robstacle 0,0 1,0 0,1\r") == "line 1: {message}"
