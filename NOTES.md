@@ -19,6 +19,7 @@
 - A side's stops are all the shapes that block a cell in the one-cell strip along it, in the plan's order. They needn't touch the rectangle, and a side is never moved by less than a whole cell.
 - Lines end with LF or CR LF. A comment with more text after a lone CR is refused, since that text may be a shape.
 - A shape with no name goes by its keyword. Names may repeat, since each is shown with its line.
+- No word of a name may start like X,Y, since it may be a corner that's on the wrong side of the colon. So `column 3,4:` is refused, and `column (3,4):` is a name.
 - A ratio may have decimals, and is put in lowest terms: 2.35:1 is 47:20, so nothing smaller than 47 x 20 has it.
 - At a fixed proportion, a rectangle sits as low and as far left in its space as the required point allows. If several spaces give the same rectangle, it's listed once, with the best of them.
 - A corner that's repeated at once, or a first corner that's repeated at the end, counts once.

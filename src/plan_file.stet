@@ -4,7 +4,7 @@
 //     6,24
 //   obstacle north pillar: 10,10 14,10 12,13.5  # The name is optional.
 //   point drain: 30,5
-import ./geometry { Point, point_rule }
+import ./geometry { Point, point_rule, read_number }
 import ./plan { Feature, Plan, Shape }
 import ./polygon { Polygon }
 
@@ -34,6 +34,27 @@ fn read_points(text: Str, line: Int) -> List<Point> {
   })
 }
 
+// A point may have the next word stuck to it, where a line break was lost.
+fn starts_like_a_point(word: Str) -> Bool {
+  (x, some(rest)) = word.cut(',') else return false
+  read_number(x) is not none and rest.get(0) is some(byte) and number_starts.has(byte)
+}
+
+fn read_name(label: Str, line: Int) -> Text {
+  name = label.trim()
+  if name.chars.any(char => char.is_unsafe_to_print()) {
+    fail Mistake { line, message: "a name can't have a tab or another control character" }
+  }
+
+  // Otherwise a stray colon, or two lines run together, would drop all the points before it.
+  if name.words().first_where(word => starts_like_a_point(word)) is some(word) {
+    message = "\"{word}\" looks like a point, but it's in the name before the colon"
+    fail Mistake { line, message }
+  }
+
+  name
+}
+
 fn read_entry(text: Str, line: Int) -> Entry {
   word = text[..text.find_in_or_end(keyword_ends)]
   keyword = Keyword.from_name(word)
@@ -43,12 +64,7 @@ fn read_entry(text: Str, line: Int) -> Entry {
   (label, some(points)) = rest.cut(':')
     else return Entry { keyword, name: "", line, points: read_points(rest, line) }
 
-  name = label.trim()
-  if name.chars.any(char => char.is_unsafe_to_print()) {
-    fail Mistake { line, message: "a name can't have a tab or another control character" }
-  }
-
-  Entry { keyword, name, line, points: read_points(points, line) }
+  Entry { keyword, name: read_name(label, line), line, points: read_points(points, line) }
 }
 
 fn read_entries(input: [u8]) -> List<Entry> {

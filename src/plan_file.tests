@@ -34,6 +34,11 @@ test "a mistake in a word names the line that it's on" {
     == "line 1: a name can't have a tab or another control character"
 }
 
+test "a name may have numbers and commas, short of a point" {
+  name = each("7", "2.5 m post", "row 3, seat 4", "column (3,4)", "C3,4", "3,north")
+  expect read("boundary {name}: 0,0 4,0 0,4").features[0].name == name
+}
+
 test "a mistake in a shape names the line where it starts" {
   expect refusal(each("point", "point 1,1\n2,2")) == "line 1: a point needs exactly one X,Y"
   expect refusal("\nobstacle 0,0\n1,1") == "line 2: the obstacle needs at least 3 different corners"
