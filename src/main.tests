@@ -101,6 +101,15 @@ test "it exits with 2 for a bad plan or a bad option" with scenarios {
   })
 }
 
+test "an option that's given twice is refused" with scenarios {
+  (option, first, second) =
+    each(("--include", "1,3", "11,1"), ("--ratio", "1:1", "2:1"), ("--top", "1", "2"))
+  with_tool(() => {
+    expect run_command("room {option} {first} {option} {second}")
+      == refused(2, "{option} was given twice (see --help)")
+  })
+}
+
 test "points before a colon aren't taken for a name" with scenarios {
   message = "looks like a point, but it's in the name before the colon"
   with_tool(() => {
