@@ -23,4 +23,5 @@
 - A ratio may have decimals, and is put in lowest terms: 2.35:1 is 47:20, so nothing smaller than 47 x 20 has it.
 - At a fixed proportion, a rectangle sits as low and as far left in its space as the required point allows. If several spaces give the same rectangle, it's listed once, with the best of them.
 - A corner that's repeated at once, or a first corner that's repeated at the end, counts once.
+- An option that's given twice is refused, so only one point can be required.
 - An obstacle or a point outside the boundary is allowed. A required point that isn't in any clear rectangle means that nothing fits, and isn't an error in the input.

@@ -47,7 +47,7 @@ fn main() -> u8 {
     (result == nothing_fits) == placements.is_empty()
   }
 
-  options = cli.read<Options>("freerect") catch e { return cli.report(e) }
+  options = cli.read<Options>("freerect", reject_repeats: true) catch e { return cli.report(e) }
   input = io.reader_or_stdin(options.plan?.path()).read_all() catch e {
     return complain(bad_input, "{e}")
   }
