@@ -1,11 +1,12 @@
 #!/bin/sh
-# Runs the built program, $PROGRAM, at full size, on plans whose answers are known.
+# Runs the built program, $PROGRAM, at full size, on plans whose answers are known. None should need
+# more than a few seconds, so the time limit only catches work that grows with the square of a size.
 set -eu
 
 expect_first() {
   expected=$1
   shift
-  "$PROGRAM" "$@" > out
+  timeout 30 "$PROGRAM" "$@" > out || { echo "$*: failed, or took over 30 s"; exit 1; }
   if [ "$(head -n 1 out)" != "1. $expected" ]; then
     echo "$*: expected $expected, but got $(head -n 1 out)"
     exit 1
@@ -48,6 +49,11 @@ expect_first "9 x 4000, area 36000, from 6,0 to 15,4000" orchard
 awk 'BEGIN { print "boundary"; for (i = 0; i < 100000; i++) { angle = i * atan2(0, -1) / 50000
   printf "%.6f,%.6f\n", 2000 * cos(angle), 2000 * sin(angle) } }' > circle
 expect_first "2828 x 2828, area 7997584, from -1414,-1414 to 1414,1414" circle --ratio 1:1
+
+# A room whose bottom wall was traced every hundredth of a cell.
+awk 'BEGIN { print "boundary 4000,4000 0,4000"
+  for (i = 0; i <= 400000; i++) printf "%.2f,0\n", i / 100 }' > traced
+expect_first "4000 x 4000, area 16000000, from 0,0 to 4000,4000" traced
 
 # Output that can't be written is an error.
 if [ -w /dev/full ]; then
