@@ -55,6 +55,25 @@ awk 'BEGIN { print "boundary 4000,4000 0,4000"
   for (i = 0; i <= 400000; i++) printf "%.2f,0\n", i / 100 }' > traced
 expect_first "4000 x 4000, area 16000000, from 0,0 to 4000,4000" traced
 
+# Rough outlines with 400,000 corners are quick whichever way they face. Each is an obstacle that
+# leaves the room's lower half clear: a saw with short teeth, or a comb with 2000 long ones.
+for turn in 0 45 90 135; do
+  for shape in "200000 1" "2000 900"; do
+    echo "$square" > "rough-$turn"
+    echo "obstacle 0,2000 4000,2000 4000,2001 0,2001" >> "rough-$turn"
+    echo "$shape" | awk -v turn="$turn" '
+      function put(x, y) { printf "%.6f,%.6f\n", 2000 + x * c - y * s, 3000 + x * s + y * c }
+      { teeth = $1; depth = $2; steps = 200000 / teeth
+        c = cos(turn * atan2(0, -1) / 180); s = sin(turn * atan2(0, -1) / 180)
+        print "obstacle"; put(400, -10); put(-400, -10)
+        for (i = 0; i < 400000; i++) {
+          phase = i % (2 * steps) / steps
+          put(i / 500 - 400, depth * (phase < 1 ? phase : 2 - phase))
+        } }' >> "rough-$turn"
+    expect_first "4000 x 2000, area 8000000, from 0,0 to 4000,2000" "rough-$turn"
+  done
+done
+
 # Output that can't be written is an error.
 if [ -w /dev/full ]; then
   code=0
