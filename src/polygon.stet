@@ -28,8 +28,13 @@ fn Edge.turn_to(self, x: Int, y: Int) -> i128 {
 pub fn Edge.min_x(self) -> Int { min(@low.x, @high.x) }
 pub fn Edge.max_x(self) -> Int { max(@low.x, @high.x) }
 
+fn Edge.turns_to(self, other: Edge) -> (i128, i128) {
+  (@turn_to(other.low.x, other.low.y), @turn_to(other.high.x, other.high.y))
+}
+
 fn Edge.straddles(self, other: Edge) -> Bool {
-  @turn_to(other.low.x, other.low.y).sign() * @turn_to(other.high.x, other.high.y).sign() <= 0
+  (low, high) = @turns_to(other)
+  low.sign() * high.sign() <= 0
 }
 
 fn Edge.meets(self, other: Edge) -> Bool {
@@ -73,6 +78,56 @@ pub fn Polygon.edges(self) -> List<Edge> {
   List.filled_by(@corners.size, index => edge_at(@corners, index))
 }
 
+// The bottom left and top right corners of an upright box, which may be flat.
+data Bounds { low: Point, high: Point }
+
+fn bounds_of(edges: [Edge]) -> Bounds {
+  require not edges.is_empty()
+  claim every edge in edges { result.holds(edge) }
+
+  var low = edges[0].low, high = edges[0].high
+  for index, edge in edges {
+    invariant every done in edges[..index] { Bounds { low, high }.holds(done) }
+
+    low = Point { x: min(low.x, edge.min_x()), y: min(low.y, edge.low.y) }
+    high = Point { x: max(high.x, edge.max_x()), y: max(high.y, edge.high.y) }
+  }
+
+  Bounds { low, high }
+}
+
+fn Bounds.is_near(self, edge: Edge) -> Bool {
+  @low.x <= edge.max_x()
+    and edge.min_x() <= @high.x
+    and @low.y <= edge.high.y
+    and edge.low.y <= @high.y
+}
+
+// The strip between two parallels to an edge, where `line.turn_to` is from `least` to `most`.
+data Band { line: Edge, least: i128, most: i128 }
+
+fn band_of(edges: [Edge]) -> Band {
+  require not edges.is_empty()
+  claim every edge in edges { result.holds(edge) }
+
+  line = edges[0]
+  var least: i128 = 0, most: i128 = 0
+  for index, edge in edges {
+    invariant every done in edges[..index] { Band { line, least, most }.holds(done) }
+
+    (low, high) = line.turns_to(edge)
+    least = min(least, min(low, high))
+    most = max(most, max(low, high))
+  }
+
+  Band { line, least, most }
+}
+
+fn Band.is_near(self, edge: Edge) -> Bool {
+  (low, high) = @line.turns_to(edge)
+  @least <= max(low, high) and min(low, high) <= @most
+}
+
 // The smallest rectangle with whole-number corners around the polygon.
 pub fn Polygon.frame(self) -> Rect {
   claim every edge in @outline() {
@@ -85,16 +140,7 @@ pub fn Polygon.frame(self) -> Rect {
     frame_holds(self, result, rect)
   }
 
-  var low = @corners[0], high = @corners[0]
-  for index, corner in @corners {
-    invariant every done in @corners[..index] {
-      low.x <= done.x <= high.x and low.y <= done.y <= high.y
-    }
-
-    low = Point { x: min(low.x, corner.x), y: min(low.y, corner.y) }
-    high = Point { x: max(high.x, corner.x), y: max(high.y, corner.y) }
-  }
-
+  Bounds { low, high } = bounds_of(@edges())
   Rect {
     left: round_down(low.x),
     bottom: round_down(low.y),
@@ -114,7 +160,7 @@ fn doubles_back_after(corners: [Point], index: Int) -> Bool {
 }
 
 fn check_is_simple(corners: [Point]) {
-  proved require has_no_repeats(corners)
+  proved require corners.size >= 3, has_no_repeats(corners)
   claim if succeeds { is_simple(corners) }
 
   edges = List.filled_by(corners.size, index => edge_at(corners, index))
@@ -128,25 +174,62 @@ fn check_is_simple(corners: [Point]) {
     }
   }
 
-  // Going upward, each edge is only compared with those that start before it ends.
-  upward = List.filled_by(edges.size, index => index).sorted_by(index => edges[index].low.y)
-  for position, a in upward {
-    invariant every i in 0..position {
-      every j in i + 1..upward.size { keep_apart(corners, upward[i], upward[j]) }
-    }
+  check_stretch(corners, edges, 0, edges.size, List.filled_by(edges.size, index => index))
+  proof every_pair_was_tried(corners)
+}
 
-    for step, b in upward[position + 1..] {
-      invariant every j in position + 1..position + 1 + step { keep_apart(corners, a, upward[j]) }
-
-      if edges[b].low.y > edges[a].high.y { break }
-      are_neighbors = next(corners, a) == b or next(corners, b) == a
-      if not are_neighbors and edges[a].meets(edges[b]) {
-        fail Flaw.meets_itself(edges[a], edges[b])
-      }
+// Checks the edges from `start` up to `end` against the later ones among `others`. A short stretch
+// of an outline has few edges near it, so halving it soon leaves few pairs to compare.
+fn check_stretch(corners: [Point], edges: [Edge], start: Int, end: Int, others: [Int]) {
+  proved require 0 <= start < end <= edges.size, edges.size == corners.size, has_no_repeats(corners)
+  proved require every index, edge in edges { edge == edge_after(corners, index) }
+  proved require every b in others { 0 <= b < edges.size }
+  claim if succeeds {
+    every a in start..end {
+      every b in others { b <= a or keep_apart(corners, a, b) }
     }
   }
 
-  proof every_pair_was_tried(corners, upward)
+  if end - start == 1 {
+    for done, b in others {
+      invariant every other in others[..done] {
+        other <= start or keep_apart(corners, start, other)
+      }
+
+      are_neighbors = next(corners, start) == b or next(corners, b) == start
+      if b > start and not are_neighbors and edges[start].meets(edges[b]) {
+        fail Flaw.meets_itself(edges[start], edges[b])
+      }
+
+      proof meeting_is_seen(edges[start], edges[b])
+    }
+
+    return
+  }
+
+  // A box alone would hold many neighbors of edges that slant.
+  (bounds, band) = (bounds_of(edges[start..end]), band_of(edges[start..end]))
+  near = others.filter(b => b > start and bounds.is_near(edges[b]) and band.is_near(edges[b]))
+  prove every a in start..end {
+    every b in others { b <= a or near.has(b) or keep_apart(corners, a, b) }
+  } by {
+    far_edges_are_apart(bounds, band, edges[start..end][a - start], edges[b])
+  }
+
+  middle = (start + end) / 2
+  check_stretch(corners, edges, start, middle, near)
+  check_stretch(corners, edges, middle, end, near)
+}
+
+spec fn Bounds.holds(self, edge: Edge) -> Bool {
+  @low.x <= min(edge.low.x, edge.high.x)
+    and max(edge.low.x, edge.high.x) <= @high.x
+    and @low.y <= edge.low.y
+    and edge.high.y <= @high.y
+}
+
+spec fn Band.holds(self, edge: Edge) -> Bool {
+  @least <= -offset_at(@line, edge.low) <= @most and @least <= -offset_at(@line, edge.high) <= @most
 }
 
 spec fn index_after(corners: [Point], index: Int) -> Int {

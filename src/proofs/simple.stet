@@ -135,22 +135,63 @@ proof fn neighbors_part(corners: [Point], index: Int) {
   }
 }
 
+spec fn are_apart(a: Edge, b: Edge) -> Bool {
+  opaque
+  every spot: Spot { not (a.has(spot) and b.has(spot)) }
+}
+
+proof fn meeting_is_seen(a: Edge, b: Edge) {
+  require a.low != a.high, b.low != b.high
+  claim boxes_and_lines_meet(a, b) or are_apart(a, b)
+
+  prove every spot: Spot {
+    if a.has(spot) and b.has(spot) { boxes_and_lines_meet(a, b) }
+  } by {
+    shared_spot_meets(a, b, spot)
+  }
+}
+
+// A spot on an edge is no further from a line, either way, than one of the edge's ends.
+proof fn offset_is_between(line: Edge, edge: Edge, spot: Spot) {
+  require edge.low != edge.high, edge.has(spot)
+
+  (first, second) = (offset_at(line, edge.low), offset_at(line, edge.high))
+  claim min(first, second) * spot.scale <= line.offset_of(spot) <= max(first, second) * spot.scale
+
+  is_weighted_mean(edge, spot)
+  (low, high) = weights_of(edge, spot)
+  prove line.offset_of(spot) * (low + high) == (first * low + second * high) * spot.scale
+}
+
+proof fn far_edges_are_apart(bounds: Bounds, band: Band, a: Edge, b: Edge) {
+  require a.low != a.high, b.low != b.high, bounds.holds(a), band.holds(a)
+  claim (bounds.is_near(b) and band.is_near(b)) or are_apart(a, b)
+
+  meeting_is_seen(a, b)
+  prove every spot: Spot {
+    if a.has(spot) and b.has(spot) { band.is_near(b) }
+  } by {
+    offset_is_between(band.line, a, spot)
+    offset_is_between(band.line, b, spot)
+  }
+}
+
 spec fn keep_apart(corners: [Point], a: Int, b: Int) -> Bool {
   0 <= a < corners.size
     and 0 <= b < corners.size
     and (index_after(corners, a) == b
       or index_after(corners, b) == a
-      or not boxes_and_lines_meet(edge_after(corners, a), edge_after(corners, b)))
+      or are_apart(edge_after(corners, a), edge_after(corners, b)))
 }
 
-proof fn every_pair_was_tried(corners: [Point], order: [Int]) {
-  require has_no_repeats(corners), every index in 0..corners.size { order.has(index) }
+proof fn every_pair_was_tried(corners: [Point]) {
+  require has_no_repeats(corners)
   require every index in 0..corners.size {
     share_only_a_corner(corners, index, index_after(corners, index))
   }
 
-  require every i in 0..order.size {
-    every j in i + 1..order.size { keep_apart(corners, order[i], order[j]) }
+  require every b in 0..corners.size {
+    every a in 0..b { keep_apart(corners, a, b) }
   }
 
   claim is_simple(corners)
@@ -163,17 +204,8 @@ proof fn every_pair_was_tried(corners: [Point], order: [Int]) {
 }
 
 proof fn pair_is_apart(corners: [Point], a: Int, b: Int) {
-  require has_no_repeats(corners), keep_apart(corners, a, b) or keep_apart(corners, b, a)
+  require has_no_repeats(corners), keep_apart(corners, a, b)
   require share_only_a_corner(corners, a, index_after(corners, a))
   require share_only_a_corner(corners, b, index_after(corners, b))
   claim share_only_a_corner(corners, a, b)
-
-  (first, second) = (edge_after(corners, a), edge_after(corners, b))
-  prove every spot: Spot {
-    if first.has(spot) and second.has(spot) {
-      boxes_and_lines_meet(first, second) and boxes_and_lines_meet(second, first)
-    }
-  } by {
-    shared_spot_meets(first, second, spot)
-  }
 }
