@@ -2,6 +2,7 @@ import ./exact_model
 import ./model
 import ./plan_file
 import ./samples { any_plan, any_rough_plan, any_site, reach, rect }
+import ./survey { Survey }
 
 // Draws a plan's cells with the top row first, and # for each blocked one.
 fn picture(plan_text: Str) -> List<Text> {
@@ -58,10 +59,11 @@ test "the scan agrees with `blocks` on near misses, far from 0" (nudges: [(Nudge
 
   plan = samples.plan_of([:boundary(Polygon(corners))])
   grid = Grid.of(plan)
+  var survey = Survey(plan)
   for row, cells in grid.rows {
     for column, is_clear in cells {
       (x, y) = (grid.frame.left + column, grid.frame.bottom + row)
-      expect is_clear == plan.is_clear(rect(x, y, x + 1, y + 1))
+      expect is_clear == survey.is_clear(rect(x, y, x + 1, y + 1))
     }
   }
 }
@@ -70,12 +72,13 @@ test "the clear cells of a rough plan are just those that the exact model finds"
   site = any_site()
   plan = any_rough_plan(site, dents)
   grid = Grid.of(plan)
+  var survey = Survey(plan)
   for y in site.bottom - 1..=site.top {
     for x in site.left - 1..=site.right {
       cell = rect(x, y, x + 1, y + 1)
       is_clear = grid.rows.get(y - grid.frame.bottom)?.get(x - grid.frame.left) == true
       expect is_clear == not plan.features.any(feature => exact_model.blocks(feature.shape, cell))
-      expect is_clear == plan.is_clear(cell)
+      expect is_clear == survey.is_clear(cell)
     }
   }
 }

@@ -7,6 +7,7 @@ import ./plan_file
 import ./query { Query, Ratio }
 import ./report
 import ./search { Count }
+import ./survey { Survey }
 
 // Lists the biggest upright rectangles that fit inside a boundary, among obstacles.
 //
@@ -60,7 +61,8 @@ fn main() -> u8 {
   }
 
   io.with_stdout(print => {
-    for index, placement in found { print(report.describe(plan, index + 1, placement)) }
+    var survey = Survey(plan)
+    for index, placement in found { print(report.describe(edit survey, index + 1, placement)) }
   }) catch e {
     return complain(output_lost, "the output is incomplete: {e}")
   }

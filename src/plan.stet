@@ -1,7 +1,7 @@
 // A plan is a boundary, with obstacles and points to avoid.
 part proofs/plan
 
-import ./geometry { Point, Rect, Side }
+import ./geometry { Point, Rect }
 import ./polygon { Polygon, parts_decide }
 
 pub type Shape = boundary(Polygon) | obstacle(Polygon) | point(Point)
@@ -54,29 +54,4 @@ pub spec fn Plan.has_space(self, rect: Rect) -> Bool {
   @has_room_for(rect) and every larger: Rect {
     if larger.holds(rect) and larger != rect { not @has_room_for(larger) }
   }
-}
-
-pub fn Plan.is_clear(self, rect: Rect) -> Bool {
-  claim result == @has_room_for(rect)
-
-  not @features.any(feature => feature.shape.blocks(rect))
-}
-
-// Everything that keeps one side of a rectangle from moving out by a step, in the plan's order.
-pub fn Plan.stops(self, rect: Rect, side: Side) -> List<Feature> {
-  proved require @has_room_for(rect)
-  claim every grown: Rect {
-    if rect.grows_into(grown, side) {
-      result == @features.filter(feature => not feature.shape.is_respected_by(grown))
-    }
-  } by {
-    strip_decides(self, rect, rect.strip_beyond(side), grown)
-  }
-
-  // Every side of a space has something to name.
-  claim if @has_space(rect) { not result.is_empty() }
-
-  strip = rect.strip_beyond(side)
-  proof strip_decides(self, rect, strip, box_around(rect, strip))
-  @features.filter(feature => feature.shape.blocks(strip))
 }

@@ -1,5 +1,5 @@
 import ./model
-import ./samples { any_point, any_polygon, every_rect, outline, plan_of, point, reach, rect }
+import ./samples { any_point, any_polygon, every_rect, outline, reach, rect }
 
 test "a rectangle may touch a slanted boundary, but not cross it by a millionth" {
   expect not Shape.boundary(outline("0,0 8,0 0,8")).blocks(rect(0, 0, 4, 4))
@@ -14,20 +14,6 @@ test "an obstacle blocks what it's in, what it's around and what it equals" {
   square = Shape.obstacle(outline("2,2 6,2 6,6 2,6"))
   expect square.blocks(each(rect(0, 0, 9, 9), rect(3, 3, 4, 4), rect(2, 2, 6, 6)))
   expect not square.blocks(each(rect(0, 0, 2, 9), rect(6, 6, 7, 7), rect(2, 6, 6, 7)))
-}
-
-test "a side is stopped by everything in the next strip, and not by what's past a corner" {
-  plan = plan_of([
-    :boundary(outline("0,0 9,0 9,9 0,9")),
-    :obstacle(outline("4,0 6,0 6,1")),
-    :point(point("4.5,2.5")),
-    :obstacle(outline("4,4 6,4 6,6")),
-  ])
-
-  space = rect(0, 0, 4, 4)
-  expect plan.is_clear(space) and not plan.is_clear(rect(0, 0, 5, 4))
-  expect Side.all.map(side => plan.stops(space, side).map(stop => stop.line))
-    == [[1], [2, 3], [1], []]
 }
 
 test "a shape blocks just the rectangles that the model says" (extra_corners: u8) {

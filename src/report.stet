@@ -4,6 +4,7 @@ import ./grid { Grid }
 import ./plan { Plan }
 import ./query { Query }
 import ./search { Count, Placement, accounts_for, best_placements, is_ranked }
+import ./survey { Survey }
 
 pub fn solve(plan: Plan, query: Query, count: Count) -> List<Placement> {
   // No result does any harm, and each meets the conditions.
@@ -35,10 +36,11 @@ pub fn solve(plan: Plan, query: Query, count: Count) -> List<Placement> {
   }
 
   found = best_placements(Grid.of(plan), query, count)
+  var survey = Survey(plan)
   for placement in found {
     // So none of the claims rests on the check below, which only backs up the proof.
     prove plan.has_room_for(placement.space)
-    if not plan.is_clear(placement.space) { panic("the cells disagree with the plan's shapes") }
+    if not survey.is_clear(placement.space) { panic("the cells disagree with the plan's shapes") }
   }
 
   found
@@ -49,24 +51,26 @@ fn rect_text(rect: Rect) -> Text {
   "{size}, from {rect.left},{rect.bottom} to {rect.right},{rect.top}"
 }
 
-fn stops_text(plan: Plan, space: Rect, side: Side) -> Text {
-  proved require plan.has_space(space)
+fn stops_text(edit survey: Survey, space: Rect, side: Side) -> Text {
+  proved require survey.plan.has_space(space)
+  claim survey.plan == old survey.plan
 
-  stops = plan.stops(space, side)
+  stops = survey.stops(space, side)
   if stops.is_empty() { panic("a space could grow") }
   stops.map(stop => "{stop.name} (line {stop.line})").join(", ")
 }
 
 // One entry of the list. Positions start at 1.
-pub fn describe(plan: Plan, position: Int, placement: Placement) -> Text {
-  proved require plan.has_space(placement.space)
+pub fn describe(edit survey: Survey, position: Int, placement: Placement) -> Text {
+  proved require survey.plan.has_space(placement.space)
+  claim survey.plan == old survey.plan
 
   Placement { rect, space } = placement
   var text = "{position}. {rect_text(rect)}\n"
   if rect != space { text.add("   in the space {rect_text(space)}\n") }
   for side in Side.all {
     label = "{side.name}:"
-    text.add("   {label.pad_end(8)}{stops_text(plan, space, side)}\n")
+    text.add("   {label.pad_end(8)}{stops_text(edit survey, space, side)}\n")
   }
 
   text
