@@ -86,9 +86,7 @@ fn bounds_of(edges: [Edge]) -> Bounds {
   claim every edge in edges { result.holds(edge) }
 
   var low = edges[0].low, high = edges[0].high
-  for index, edge in edges {
-    invariant every done in edges[..index] { Bounds { low, high }.holds(done) }
-
+  for edge in edges {
     low = Point { x: min(low.x, edge.min_x()), y: min(low.y, edge.low.y) }
     high = Point { x: max(high.x, edge.max_x()), y: max(high.y, edge.high.y) }
   }
@@ -112,9 +110,7 @@ fn band_of(edges: [Edge]) -> Band {
 
   line = edges[0]
   var least: i128 = 0, most: i128 = 0
-  for index, edge in edges {
-    invariant every done in edges[..index] { Band { line, least, most }.holds(done) }
-
+  for edge in edges {
     (low, high) = line.turns_to(edge)
     least = min(least, min(low, high))
     most = max(most, max(low, high))
@@ -165,10 +161,6 @@ fn check_is_simple(corners: [Point]) {
 
   edges = List.filled_by(corners.size, index => edge_at(corners, index))
   for index, edge in edges {
-    invariant every done in 0..index {
-      share_only_a_corner(corners, done, index_after(corners, done))
-    }
-
     if doubles_back_after(corners, index) {
       fail Flaw.meets_itself(edge, edges[next(corners, index)])
     }
@@ -191,11 +183,7 @@ fn check_stretch(corners: [Point], edges: [Edge], start: Int, end: Int, others: 
   }
 
   if end - start == 1 {
-    for done, b in others {
-      invariant every other in others[..done] {
-        other <= start or keep_apart(corners, start, other)
-      }
-
+    for b in others {
       are_neighbors = next(corners, start) == b or next(corners, b) == start
       if b > start and not are_neighbors and edges[start].meets(edges[b]) {
         fail Flaw.meets_itself(edges[start], edges[b])

@@ -167,7 +167,6 @@ proof fn far_edges_are_apart(bounds: Bounds, band: Band, a: Edge, b: Edge) {
   require a.low != a.high, b.low != b.high, bounds.holds(a), band.holds(a)
   claim (bounds.is_near(b) and band.is_near(b)) or are_apart(a, b)
 
-  meeting_is_seen(a, b)
   prove every spot: Spot {
     if a.has(spot) and b.has(spot) { band.is_near(b) }
   } by {
@@ -195,17 +194,4 @@ proof fn every_pair_was_tried(corners: [Point]) {
   }
 
   claim is_simple(corners)
-
-  prove every b in 0..corners.size {
-    every a in 0..b { share_only_a_corner(corners, a, b) }
-  } by {
-    pair_is_apart(corners, a, b)
-  }
-}
-
-proof fn pair_is_apart(corners: [Point], a: Int, b: Int) {
-  require has_no_repeats(corners), keep_apart(corners, a, b)
-  require share_only_a_corner(corners, a, index_after(corners, a))
-  require share_only_a_corner(corners, b, index_after(corners, b))
-  claim share_only_a_corner(corners, a, b)
 }

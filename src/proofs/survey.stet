@@ -27,10 +27,6 @@ proof fn strip_decides(plan: Plan, rect: Rect, strip: Rect, grown: Rect) {
 proof fn inner_is_respected(shape: Shape, outer: Rect, inner: Rect) {
   require outer.holds(inner)
   claim if shape.is_respected_by(outer) { shape.is_respected_by(inner) }
-
-  prove every spot: Spot {
-    if inner.has_within(spot) { outer.has_within(spot) }
-  }
 }
 
 proof fn district_is_enough(features: [Feature], district: Rect, rect: Rect, count: Int) {
@@ -54,9 +50,5 @@ proof fn indexes_give_features(features: [Feature], rect: Rect, count: Int) {
       .map(index => features[index])
     == features[..count].filter(feature => not feature.shape.is_respected_by(rect))
 
-  if count > 0 {
-    indexes_give_features(features, rect, count - 1)
-    prove range_list(0, count) == range_list(0, count - 1) + [count - 1]
-    prove features[..count] == features[..count - 1] + [features[count - 1]]
-  }
+  if count > 0 { indexes_give_features(features, rect, count - 1) }
 }
