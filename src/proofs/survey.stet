@@ -12,7 +12,10 @@ spec fn box_around(a: Rect, b: Rect) -> Rect {
 
 proof fn strip_decides(plan: Plan, rect: Rect, strip: Rect, grown: Rect) {
   require plan.has_room_for(rect), grown.splits_into(rect, strip) or grown.splits_into(strip, rect)
-  claim every feature in plan.features {
+  claim plan.features.filter(feature => not feature.shape.is_respected_by(grown))
+    == plan.features.filter(feature => not feature.shape.is_respected_by(strip))
+
+  prove every feature in plan.features {
     feature.shape.is_respected_by(grown) == feature.shape.is_respected_by(strip)
   } by {
     // The strip comes second at the right and the top, and first at the left and the bottom.
@@ -22,6 +25,13 @@ proof fn strip_decides(plan: Plan, rect: Rect, strip: Rect, grown: Rect) {
       parts_respect(feature.shape, grown, strip, rect)
     }
   }
+
+  // The prover finds this by itself, but only after a long search.
+  filter_same(
+    plan.features,
+    feature => not feature.shape.is_respected_by(grown),
+    feature => not feature.shape.is_respected_by(strip),
+  )
 }
 
 proof fn inner_is_respected(shape: Shape, outer: Rect, inner: Rect) {
