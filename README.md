@@ -45,7 +45,8 @@ A plan comes from a file or standard input. It has one `boundary`, and any numbe
 
 - A polygon's corners go in order, in either direction. It may be concave, but may not cross or touch itself. Obstacles may overlap each other and the boundary.
 - A rectangle may touch the boundary or an obstacle, but not a point to avoid.
-- Numbers have up to 6 decimal places, and are within a billion of 0. The boundary may span up to 20,000 cells each way, at a byte of memory for each cell. A plan that's 4,000 across takes about a second or less.
+- Numbers have up to 6 decimal places, and are within a billion of 0. The boundary may span up to 20,000 cells each way, at a byte of memory for each cell.
+- A plan that's 4,000 across usually takes a second or two at most, and a list of 100,000 results a few seconds. An outline of 100,000 corners or more is slower if it winds around hundreds of times, or if thousands of results lie along it.
 
 ## What's proved
 The proofs start from the plan and the options as they were read, and end at the results before they're printed. They call a rectangle *clear* if it doesn't touch a point to avoid, and everything within its edges is strictly inside the boundary and strictly outside every obstacle. That covers every fraction of a cell, and not just six decimal places.
@@ -63,8 +64,8 @@ These are about runs that finish. It isn't proved that the program never stops o
 **Also checked on every run:** before anything is printed, each result is checked against the shapes themselves, and each side is checked to have a stop as it's printed. The program stops if one fails. No proof relies on these checks.
 
 **Only tested:**
-- Reading plans and options: that numbers and corners are read as written, that a good plan is accepted, and that a mistake is refused with its line.
+- Reading plans and options: that numbers and corners are read as written, that a good plan is accepted, and that a mistake is refused with its line. A slip that leaves a valid plan can't be caught, and NOTES.md lists some.
 - Printing, and the other exit codes.
 - Which space is shown when several give the same rectangle.
 
-The whole output is compared with two slow models that try every rectangle. One clips polygons and measures areas, on small plans. The other is exact, and gets plans up to 24 cells across, anywhere in the range of numbers, with slivers and misses by a millionth. test/run.sh runs plans at full size.
+The whole output is compared with two slow models that try every rectangle. One clips polygons and measures areas, on small plans. The other is exact, and gets plans up to 24 cells across, anywhere in the range of numbers, with slivers and misses by a millionth. The scripts in test/ run full-size plans and long lists, with a time limit.
