@@ -1,15 +1,10 @@
 # Notes
 
 ## Open questions about the spec
-- **May a rectangle's edge run through a point to avoid?** Taken as no, the safer reading: a cell with the point on its edge or corner isn't "wholly clear". So a point at 5,5 takes the four cells around it, and one at 5.5,5.5 takes one cell. Edges may touch the boundary and obstacles. In a 10 x 10 room, the point 5,5 leaves 10 x 4, where the other reading leaves 10 x 5.
-- **Is a fixed proportion exact?** Taken as yes. With whole-number corners, 16:9 then means 16 x 9, 32 x 18 and so on, never turned on its side.
-- **What "cannot grow" at a fixed proportion?** Taken to be the clear space. Each space is ranked by the largest rectangle of that proportion in it, and both are shown. So a later result may lie wholly inside an earlier one, if its space is a different one. The alternative is to leave those out.
-- **Which way is "lowest"?** Taken as the smallest y, as on a graph.
 - **Should plans be stricter, to catch more slips?** Each of these is read by the format's rules, with no warning, and the answer may then cover what the writer meant to keep clear:
   - If only the first line of a shape is commented out, its other lines continue the shape above. A closing word for shapes of several lines would catch that.
   - In `obstacle #2: 0,0 4,0`, all from the `#` is a comment, so the obstacle has only the corners on the lines below.
   - A comment runs on past a form feed, a vertical tab or a Unicode line separator, which some editors show as a new line.
-  - A name may be a number, so `point 5:5,4`, mistyped for `point 5.5,4`, is a point named 5 at 5,4.
 
 ## Rules that must always hold
 1. No rectangle that I'm given leaves the boundary, covers any part of an obstacle's interior, or touches a point to avoid.
@@ -21,6 +16,11 @@
 7. A plan with a mistake in it is refused, with the line to look at. Nothing is rounded or guessed.
 
 ## Other rules
+- A rectangle's edge may not touch a point to avoid. So a point at 5,5 takes the four cells around it, and leaves 10 x 4 of a 10 x 10 room. One at 5.5,5.5 takes one cell.
+- Lowest means the smallest y.
+- `--ratio` is exact, and is never turned on its side.
+- At a proportion, it's the space that can't grow, so a later result may lie inside an earlier one.
+- A name may be a number, since surveys number their points. `point 5:5,4` is a point named 5, at 5,4.
 - A side's stops are all the shapes that block a cell in the one-cell strip along it, in the plan's order. They needn't touch the rectangle, and a side is never moved by less than a whole cell.
 - Lines end with LF or CR LF. A comment with more text after a lone CR is refused, since that text may be a shape.
 - A shape with no name goes by its keyword. Names may repeat, since each is shown with its line.

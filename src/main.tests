@@ -123,6 +123,22 @@ test "points before a colon aren't taken for a name" with scenarios {
   })
 }
 
+const square_room = "boundary 0,0 10,0 10,10 0,10"
+
+test "a name may be a number" with scenarios {
+  expected = printed("""
+    1. 10 x 5, area 50, from 0,5 to 10,10
+       left:   boundary (line 1)
+       right:  boundary (line 1)
+       bottom: 5 (line 2)
+       top:    boundary (line 1)
+    """)
+
+  with_tool(() => {
+    expect run_command("--top 1", input: "{square_room}\npoint 5:5,4\n") == expected
+  })
+}
+
 fn plan_text(plan: Plan) -> Text {
   var text = ""
   for feature in plan.features {
