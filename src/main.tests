@@ -139,6 +139,15 @@ test "a name may be a number" with scenarios {
   })
 }
 
+test "a # in a name is refused" with scenarios {
+  obstacle = each("obstacle #2: 6,6\n  0,6 0,0 6,0", "obstacle Pillar #2: 0,0 6,0 6,6 0,6")
+  message = "a name can't have a #. Remove it, or if it starts a comment, put a colon before it"
+  with_tool(() => {
+    expect run_command("--top 1", input: "{square_room}\n{obstacle}\n")
+      == refused(2, "line 2: {message}")
+  })
+}
+
 fn plan_text(plan: Plan) -> Text {
   var text = ""
   for feature in plan.features {
