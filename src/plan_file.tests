@@ -126,3 +126,29 @@ test "a line that ends with only a carriage return can't hide the next in its co
   expect refusal("boundary 0,0 4,0 0,4\n# drains\rpoint 1,1\n") == "line 2: {message}"
   expect refusal("boundary 0,0 4,0 0,4 # hall\r\r\n#\r") == "accepted"
 }
+
+fn refused_line(input: [u8]) -> Int? {
+  _ = read(input) catch mistake { return mistake.line }
+  none
+}
+
+fn expect_refused_at(line: Int, lines: [Text]) {
+  for ending in ["\n", "\r\n"] {
+    expect refused_line(lines.join(ending)) == line
+    expect refused_line(lines.join(ending) + ending) == line
+  }
+}
+
+test "a # anywhere in any shape's name is refused, with its line" (dents: u8) {
+  (lines, features) = written(any_rough_plan(any_site(), dents))
+  for feature in features {
+    (keyword, heading) = (as_written(feature.shape).0, lines[feature.line - 1])
+    points = heading.cut(':').1 else heading[keyword.size..]
+    label = sim.one_of(["", " 2", " pillar 2", " #2", " row 3, seat 4", " column (3,4)"])
+    for at in 0..=label.size {
+      var damaged = copy lines
+      damaged[feature.line - 1] = "{keyword}{label[..at]}#{label[at..]}:{points}"
+      expect_refused_at(feature.line, damaged)
+    }
+  }
+}
