@@ -3,7 +3,6 @@
 ## Open questions about the spec
 - **Should plans be stricter, to catch more slips?** Each of these is read by the format's rules, with no warning, and the answer may then cover what the writer meant to keep clear:
   - If only the first line of a shape is commented out, its other lines continue the shape above. A closing word for shapes of several lines would catch that.
-  - In `obstacle #2: 0,0 4,0`, all from the `#` is a comment, so the obstacle has only the corners on the lines below.
   - A comment runs on past a form feed, a vertical tab or a Unicode line separator, which some editors show as a new line.
 
 ## Rules that must always hold

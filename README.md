@@ -48,6 +48,9 @@ A plan comes from a file or standard input. It has one `boundary`, and any numbe
 - Numbers have up to 6 decimal places, and are within a billion of 0. The boundary may span up to 20,000 cells each way, at a byte of memory for each cell.
 - A plan that's 4,000 across usually takes a second or two at most, and a list of 100,000 results a few seconds. An outline of 100,000 corners or more is slower if it winds around hundreds of times, or if thousands of results lie along it.
 
+A plan is refused, with the line to change, where a comment may have swallowed part of a shape:
+- **A `#` in a name,** as in `obstacle #2: 6,6`. On a shape's first line, a comment can have a colon only if a colon or an X,Y comes before the `#`. So `boundary # in cm`, `obstacle shed: # note: wooden` and `point 3,4 # note: drain` are good.
+
 ## What's proved
 The proofs start from the plan and the options as they were read, and end at the results before they're printed. They call a rectangle *clear* if it doesn't touch a point to avoid, and everything within its edges is strictly inside the boundary and strictly outside every obstacle. That covers every fraction of a cell, and not just six decimal places.
 

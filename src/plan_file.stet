@@ -55,12 +55,24 @@ fn read_name(label: Str, line: Int) -> Text {
   name
 }
 
-fn read_entry(text: Str, line: Int) -> Entry {
+// Whether a # cuts the name short, as in `obstacle pillar #2: 6,6`, and so hides the points.
+fn is_name_cut_short(before_comment: Str, comment: [u8]) -> Bool {
+  comment.has(':')
+    and not before_comment.has(':')
+    and not before_comment.words().any(word => starts_like_a_point(word))
+}
+
+fn read_entry(text: Str, comment: [u8], line: Int) -> Entry {
   word = text[..text.find_in_or_end(keyword_ends)]
   keyword = Keyword.from_name(word)
     else fail Mistake { line, message: "expected boundary, obstacle or point, not \"{word}\"" }
 
   rest = text[word.size..]
+  if is_name_cut_short(rest, comment) {
+    message = "a name can't have a #. Remove it, or if it starts a comment, put a colon before it"
+    fail Mistake { line, message }
+  }
+
   (label, some(points)) = rest.cut(':')
     else return Entry { keyword, name: "", line, points: read_points(rest, line) }
 
@@ -71,10 +83,11 @@ fn read_entries(input: [u8]) -> List<Entry> {
   var entries = List<Entry>(), line = 0
   for bytes in (input.strip_prefix("\u{feff}") else input).split('\n') {
     line += 1
-    (before_comment, comment) = bytes.trim_end().cut('#')
+    comment_start = bytes.find_or_end('#')
+    (before_comment, comment) = (bytes[..comment_start], bytes[comment_start..].trim_end())
 
     // An editor would show what follows it as a line of its own, which may be an obstacle.
-    if comment?.has('\r') == true {
+    if comment.has('\r') {
       message = "a comment has a carriage return in it, but lines must end with a line feed"
       fail Mistake { line, message }
     }
@@ -85,7 +98,7 @@ fn read_entries(input: [u8]) -> List<Entry> {
     if number_starts.has(text[0]) and not entries.is_empty() {
       entries[entries.size - 1].points.append(read_points(text, line))
     } else {
-      entries.push(read_entry(text, line))
+      entries.push(read_entry(text, comment, line))
     }
   }
 

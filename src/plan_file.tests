@@ -89,9 +89,13 @@ fn written(plan: Plan) -> (List<Text>, List<Feature>) {
 
 test "a plan reads back the same, however it's laid out" (dents: u8) {
   (lines, features) = written(any_rough_plan(any_site(), dents))
-  for ending in ["\n", "\r\n", " # note: 1,1\n", "#\r\n"] {
+  for ending in ["\n", "\r\n", " # note 1,1\n", "#\r\n"] {
     expect read(lines.join(ending)).features == features
   }
+
+  // Straight after a keyword, this comment would be a name with a # in it.
+  noted = lines.map(line => if Keyword.from_name(line) is none { "{line}" } else { "{line}:" })
+  expect read(noted.join(" # note: 1,1\n")).features == features
 }
 
 test "a bad number on any line is refused, with that line" (dents: u8) {
@@ -151,4 +155,11 @@ test "a # anywhere in any shape's name is refused, with its line" (dents: u8) {
       expect_refused_at(feature.line, damaged)
     }
   }
+}
+
+test "a comment on a shape's first line may have a colon, after a colon or a point" {
+  expect refusal("boundary # in cm\n0,0 4,0 0,4") == "accepted"
+  shape = each("obstacle shed: # note: wooden\n0,0 1,0 0,1", "point 3,4 # note: drain")
+  expect refusal("boundary 0,0 4,0 0,4\n{shape}") == "accepted"
+  expect refused_line("boundary # units: cm\n0,0 4,0 0,4") == 1
 }
