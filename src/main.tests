@@ -148,6 +148,17 @@ test "a # in a name is refused" with scenarios {
   })
 }
 
+test "numbers below a commented-out heading are refused" with scenarios {
+  bench = "\r\nobstacle bench: 0,0 2,0 2,2\r\n  ## point drain:\r\n\r\n# moved in May\r\n  1,5\r\n"
+  (rest, heading, line) = each(("\n# obstacle shed:\n  -8,10 -8,5 -8,0\n", 2, 3), (bench, 3, 6))
+  message = "these numbers follow a heading that's commented out on line {heading}. "
+    + "Comment them out too, or restore or remove that heading"
+  with_tool(() => {
+    expect run_command("--top 1", input: "{square_room}{rest}")
+      == refused(2, "line {line}: {message}")
+  })
+}
+
 fn plan_text(plan: Plan) -> Text {
   var text = ""
   for feature in plan.features {
