@@ -163,3 +163,34 @@ test "a comment on a shape's first line may have a colon, after a colon or a poi
   expect refusal("boundary 0,0 4,0 0,4\n{shape}") == "accepted"
   expect refused_line("boundary # units: cm\n0,0 4,0 0,4") == 1
 }
+
+// The number of the last line of the shape that starts on line `first`.
+fn last_line(lines: [Text], first: Int) -> Int {
+  var last = first
+  while last < lines.size and Point.read(lines[last].words().first() else "") is not none {
+    last += 1
+  }
+
+  last
+}
+
+test "a shape can be commented out whole, but not just the top of it" (dents: u8) {
+  (lines, features) = written(any_rough_plan(any_site(), dents))
+  for feature in features {
+    last = last_line(lines, feature.line)
+    var damaged = copy lines
+    for line in feature.line..=last {
+      damaged[line - 1] = sim.one_of(["#", "# ", "  ## ", "\t#\t# "]) + lines[line - 1]
+      if line == last { break }
+
+      gap = List.filled_by(Sim.below(3), _ => "{sim.one_of(["", " \t", "#", "# moved in May"])}")
+      expect_refused_at(line + gap.size + 1, damaged[..line] + gap + damaged[line..])
+    }
+
+    if feature.shape is :boundary(_) {
+      expect refusal(damaged.join("\n")) == "the plan has no boundary"
+    } else {
+      expect read(damaged.join("\n")).features == features.filter(other => other != feature)
+    }
+  }
+}
