@@ -2,7 +2,6 @@
 
 ## Open questions about the spec
 - **Should plans be stricter, to catch more slips?** Each of these is read by the format's rules, with no warning, and the answer may then cover what the writer meant to keep clear:
-  - If only the first line of a shape is commented out, its other lines continue the shape above. A closing word for shapes of several lines would catch that.
   - A comment runs on past a form feed, a vertical tab or a Unicode line separator, which some editors show as a new line.
 
 ## Rules that must always hold
@@ -22,6 +21,7 @@
 - A name may be a number, since surveys number their points. `point 5:5,4` is a point named 5, at 5,4.
 - A side's stops are all the shapes that block a cell in the one-cell strip along it, in the plan's order. They needn't touch the rectangle, and a side is never moved by less than a whole cell.
 - Lines end with LF or CR LF. A comment with more text after a lone CR is refused, since that text may be a shape.
+- A comment on its own line is a commented-out heading even if it's prose, as `# point of entry` is, or a whole shape of one line. So neither can go among another shape's lines.
 - A shape with no name goes by its keyword. Names may repeat, since each is shown with its line.
 - No word of a name may start like X,Y, since it may be a corner that's on the wrong side of the colon. So `column 3,4:` is refused, and `column (3,4):` is a name.
 - A ratio may have decimals, and is put in lowest terms: 2.35:1 is 47:20, so nothing smaller than 47 x 20 has it.

@@ -50,6 +50,7 @@ A plan comes from a file or standard input. It has one `boundary`, and any numbe
 
 A plan is refused, with the line to change, where a comment may have swallowed part of a shape:
 - **A `#` in a name,** as in `obstacle #2: 6,6`. On a shape's first line, a comment can have a colon only if a colon or an X,Y comes before the `#`. So `boundary # in cm`, `obstacle shed: # note: wooden` and `point 3,4 # note: drain` are good.
+- **A line of numbers below a commented-out heading,** with only comments and blank lines between. Such a heading is a line with only a comment, whose first word is exactly `boundary`, `obstacle` or `point`, as in `# obstacle shed:`. To leave a shape out, comment out all its lines.
 
 ## What's proved
 The proofs start from the plan and the options as they were read, and end at the results before they're printed. They call a rectangle *clear* if it doesn't touch a point to avoid, and everything within its edges is strictly inside the boundary and strictly outside every obstacle. That covers every fraction of a cell, and not just six decimal places.

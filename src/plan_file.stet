@@ -26,6 +26,7 @@ type Keyword = boundary | obstacle | point
 type Entry { keyword: Keyword, name: Text, line: Int, points: List<Point> }
 
 const number_starts = ascii_set("0123456789+-.")
+const comment_margin = ascii_set("# \t")
 const keyword_ends = ascii_set(" \t:")
 
 fn read_points(text: Str, line: Int) -> List<Point> {
@@ -79,8 +80,15 @@ fn read_entry(text: Str, comment: [u8], line: Int) -> Entry {
   Entry { keyword, name: read_name(label, line), line, points: read_points(points, line) }
 }
 
+// Whether a comment reads as a shape's first line, as `# obstacle shed:` does.
+fn is_heading(comment: [u8]) -> Bool {
+  (word, _) = comment.trim_start_chars(comment_margin).cut_in(keyword_ends)
+  word.utf8() is some(name) and Keyword.from_name(name) is not none
+}
+
 fn read_entries(input: [u8]) -> List<Entry> {
   var entries = List<Entry>(), line = 0
+  var commented_heading: Int? = none  // Its line, if only comments and blank lines have followed.
   for bytes in (input.strip_prefix("\u{feff}") else input).split('\n') {
     line += 1
     comment_start = bytes.find_or_end('#')
@@ -93,12 +101,19 @@ fn read_entries(input: [u8]) -> List<Entry> {
     }
 
     text = before_comment.trim().utf8() else fail Mistake { line, message: "this isn't UTF-8" }
-    if text.is_empty() { continue }
+    if text.is_empty() {
+      if is_heading(comment) { commented_heading = line }
+    } else if number_starts.has(text[0]) and not entries.is_empty() {
+      if commented_heading is some(heading) {
+        message = "these numbers follow a heading that's commented out on line {heading}. "
+          + "Comment them out too, or restore or remove that heading"
+        fail Mistake { line, message }
+      }
 
-    if number_starts.has(text[0]) and not entries.is_empty() {
       entries[entries.size - 1].points.append(read_points(text, line))
     } else {
       entries.push(read_entry(text, comment, line))
+      commented_heading = none
     }
   }
 

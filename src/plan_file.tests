@@ -194,3 +194,15 @@ test "a shape can be commented out whole, but not just the top of it" (dents: u8
     }
   }
 }
+
+test "a comment is a heading only if its first word is exactly a keyword" {
+  for comment in ["#point", "# obstacle\tshed", "# boundary: old", "# point of entry"] {
+    expect_refused_at(3, ["boundary 0,0 4,0", comment, "0,4"])
+  }
+
+  for comment in [
+    "# points:", "# Point", "# point, then", "# point#2", "# a point", "4,4 # point",
+  ] {
+    expect refusal("boundary 0,0 4,0\n{comment}\n0,4") == "accepted"
+  }
+}
