@@ -159,6 +159,17 @@ test "numbers below a commented-out heading are refused" with scenarios {
   })
 }
 
+test "a shape after a line break in a comment is refused" with scenarios {
+  (start, name) = each(
+    ("# note\u{c}", "a form feed"),
+    ("point 9.5,9.5 # vent\u{2028}", "a line separator (U+2028)"),
+  )
+  with_tool(() => {
+    expect run_command("--top 1", input: "{square_room}\n{start}obstacle 0,0 6,0 6,6 0,6\n")
+      == refused(2, "line 2: a comment has {name} in it, but lines must end with a line feed")
+  })
+}
+
 fn plan_text(plan: Plan) -> Text {
   var text = ""
   for feature in plan.features {
