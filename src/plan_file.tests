@@ -206,3 +206,24 @@ test "a comment is a heading only if its first word is exactly a keyword" {
     expect refusal("boundary 0,0 4,0\n{comment}\n0,4") == "accepted"
   }
 }
+
+const other_line_breaks = "\r\u{b}\u{c}\u{85}\u{2028}\u{2029}"
+
+// Up to three spaces, tabs and line breaks that aren't line feeds.
+fn any_blanks() -> Text {
+  blanks = " \t{other_line_breaks}".char_list()
+  List.filled_by(Sim.below(4), _ => "{sim.one_of(blanks)}").join("")
+}
+
+test "no line break lets a comment hide any line of a plan" (dents: u8) {
+  (lines, _) = written(any_rough_plan(any_site(), dents))
+  for line in 1..lines.size {
+    if lines[line].is_empty() { continue }
+    for line_break in other_line_breaks.chars {
+      var damaged = copy lines
+      hidden = damaged.remove(line)
+      damaged[line - 1] += "{sim.one_of(["#", " # note"])}{line_break}{any_blanks()}{hidden}"
+      expect_refused_at(line, damaged)
+    }
+  }
+}
