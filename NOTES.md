@@ -1,8 +1,7 @@
 # Notes
 
 ## Open questions about the spec
-- **Should plans be stricter, to catch more slips?** Each of these is read by the format's rules, with no warning, and the answer may then cover what the writer meant to keep clear:
-  - A comment runs on past a form feed, a vertical tab or a Unicode line separator, which some editors show as a new line.
+None.
 
 ## Rules that must always hold
 1. No rectangle that I'm given leaves the boundary, covers any part of an obstacle's interior, or touches a point to avoid.
@@ -20,7 +19,7 @@
 - At a proportion, it's the space that can't grow, so a later result may lie inside an earlier one.
 - A name may be a number, since surveys number their points. `point 5:5,4` is a point named 5, at 5,4.
 - A side's stops are all the shapes that block a cell in the one-cell strip along it, in the plan's order. They needn't touch the rectangle, and a side is never moved by less than a whole cell.
-- Lines end with LF or CR LF. A comment with more text after a lone CR is refused, since that text may be a shape.
+- Line breaks at the end of a comment count as the line's end, so `# obstacle` and then a form feed is a commented-out heading.
 - A comment on its own line is a commented-out heading even if it's prose, as `# point of entry` is, or a whole shape of one line. So neither can go among another shape's lines.
 - A shape with no name goes by its keyword. Names may repeat, since each is shown with its line.
 - No word of a name may start like X,Y, since it may be a corner that's on the wrong side of the colon. So `column 3,4:` is refused, and `column (3,4):` is a name.

@@ -51,6 +51,9 @@ A plan comes from a file or standard input. It has one `boundary`, and any numbe
 A plan is refused, with the line to change, where a comment may have swallowed part of a shape:
 - **A `#` in a name,** as in `obstacle #2: 6,6`. On a shape's first line, a comment can have a colon only if a colon or an X,Y comes before the `#`. So `boundary # in cm`, `obstacle shed: # note: wooden` and `point 3,4 # note: drain` are good.
 - **A line of numbers below a commented-out heading,** with only comments and blank lines between. Such a heading is a line with only a comment, whose first word is exactly `boundary`, `obstacle` or `point`, as in `# obstacle shed:`. To leave a shape out, comment out all its lines.
+- **More text after a line break in a comment.** Lines end with LF or CR LF, but some editors also start one after a lone CR, a form feed, a vertical tab, U+0085, U+2028 or U+2029. In a comment, only spaces, tabs and more such breaks may follow one.
+
+Other slips that leave a valid plan can't be caught, such as commenting out one line of corners, or typing `point 5:5,4` for `point 5.5,4`.
 
 ## What's proved
 The proofs start from the plan and the options as they were read, and end at the results before they're printed. They call a rectangle *clear* if it doesn't touch a point to avoid, and everything within its edges is strictly inside the boundary and strictly outside every obstacle. That covers every fraction of a cell, and not just six decimal places.
@@ -68,7 +71,7 @@ These are about runs that finish. It isn't proved that the program never stops o
 **Also checked on every run:** before anything is printed, each result is checked against the shapes themselves, and each side is checked to have a stop as it's printed. The program stops if one fails. No proof relies on these checks.
 
 **Only tested:**
-- Reading plans and options: that numbers and corners are read as written, that a good plan is accepted, and that a mistake is refused with its line. A slip that leaves a valid plan can't be caught, and NOTES.md lists some.
+- Reading plans and options: that numbers and corners are read as written, that a good plan is accepted, and that a mistake is refused with its line.
 - Printing, and the other exit codes.
 - Which space is shown when several give the same rectangle.
 

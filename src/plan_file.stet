@@ -25,6 +25,16 @@ type Keyword = boundary | obstacle | point
 // A feature as it's written, before its shape is checked.
 type Entry { keyword: Keyword, name: Text, line: Int, points: List<Point> }
 
+// Only a line feed ends a line, but some editors also start a new one after these.
+table LineBreak       | encoded: Str | description: Str {
+  carriage_return     | "\r"         | "a carriage return"
+  form_feed           | "\u{c}"      | "a form feed"
+  vertical_tab        | "\u{b}"      | "a vertical tab"
+  next_line           | "\u{85}"     | "a next-line character (U+0085)"
+  line_separator      | "\u{2028}"   | "a line separator (U+2028)"
+  paragraph_separator | "\u{2029}"   | "a paragraph separator (U+2029)"
+}
+
 const number_starts = ascii_set("0123456789+-.")
 const comment_margin = ascii_set("# \t")
 const keyword_ends = ascii_set(" \t:")
@@ -80,6 +90,22 @@ fn read_entry(text: Str, comment: [u8], line: Int) -> Entry {
   Entry { keyword, name: read_name(label, line), line, points: read_points(points, line) }
 }
 
+// Drops the spaces and line breaks at the end. It works on bytes, since a comment needn't be UTF-8.
+fn read_comment(bytes: [u8], line: Int) -> [u8] {
+  var comment = bytes.trim_end()
+  while LineBreak.all.first_where(kind => comment.ends_with(kind.encoded)) is some(last) {
+    comment = comment[..comment.size - last.encoded.size].trim_end()
+  }
+
+  // An editor would show what follows it as a line of its own, which may be an obstacle.
+  if LineBreak.all.first_where(kind => comment.contains(kind.encoded)) is some(found) {
+    message = "a comment has {found.description} in it, but lines must end with a line feed"
+    fail Mistake { line, message }
+  }
+
+  comment
+}
+
 // Whether a comment reads as a shape's first line, as `# obstacle shed:` does.
 fn is_heading(comment: [u8]) -> Bool {
   (word, _) = comment.trim_start_chars(comment_margin).cut_in(keyword_ends)
@@ -92,15 +118,10 @@ fn read_entries(input: [u8]) -> List<Entry> {
   for bytes in (input.strip_prefix("\u{feff}") else input).split('\n') {
     line += 1
     comment_start = bytes.find_or_end('#')
-    (before_comment, comment) = (bytes[..comment_start], bytes[comment_start..].trim_end())
+    comment = read_comment(bytes[comment_start..], line)
+    text = bytes[..comment_start].trim().utf8()
+      else fail Mistake { line, message: "this isn't UTF-8" }
 
-    // An editor would show what follows it as a line of its own, which may be an obstacle.
-    if comment.has('\r') {
-      message = "a comment has a carriage return in it, but lines must end with a line feed"
-      fail Mistake { line, message }
-    }
-
-    text = before_comment.trim().utf8() else fail Mistake { line, message: "this isn't UTF-8" }
     if text.is_empty() {
       if is_heading(comment) { commented_heading = line }
     } else if number_starts.has(text[0]) and not entries.is_empty() {

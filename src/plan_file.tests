@@ -227,3 +227,14 @@ test "no line break lets a comment hide any line of a plan" (dents: u8) {
     }
   }
 }
+
+test "only spaces, tabs and more breaks may follow a line break in a comment" {
+  for first in other_line_breaks.chars {
+    for second in other_line_breaks.chars {
+      expect refusal("boundary 0,0 4,0 0,4 # hall{first} \t{second} ") == "accepted"
+      expect_refused_at(3, ["boundary 0,0 4,0", "# point{first}{second}", "0,4"])
+    }
+
+    expect refused_line(concat(["boundary 0,0 4,0 0,4 #", [0xe2], "{first}", [0x85]])) == 1
+  }
+}
