@@ -170,6 +170,30 @@ test "a shape after a line break in a comment is refused" with scenarios {
   })
 }
 
+test "comments that swallow nothing are passed over" with scenarios {
+  plan = """
+    boundary # in cm
+      0,0 10,0
+    # points along the north wall:
+      10,10 0,10
+    # obstacle old shed:
+    #   7,7 9,7 9,9
+    obstacle shed: # note: wooden
+      0,0 3,0 3,10 0,10
+    point 9.5,9.5 # note: drain\u{c}\n
+    """
+
+  expected = printed("""
+    1. 7 x 9, area 63, from 3,0 to 10,9
+       left:   shed (line 7)
+       right:  boundary (line 1)
+       bottom: boundary (line 1)
+       top:    point (line 9)
+    """)
+
+  with_tool(() => { expect run_command("--top 1", input: plan) == expected })
+}
+
 fn plan_text(plan: Plan) -> Text {
   var text = ""
   for feature in plan.features {

@@ -164,13 +164,12 @@ test "a comment on a shape's first line may have a colon, after a colon or a poi
   expect refused_line("boundary # units: cm\n0,0 4,0 0,4") == 1
 }
 
+fn is_numbers(line: Str) -> Bool { Point.read(line.words().first() else "") is not none }
+
 // The number of the last line of the shape that starts on line `first`.
 fn last_line(lines: [Text], first: Int) -> Int {
   var last = first
-  while last < lines.size and Point.read(lines[last].words().first() else "") is not none {
-    last += 1
-  }
-
+  while last < lines.size and is_numbers(lines[last]) { last += 1 }
   last
 }
 
@@ -236,5 +235,47 @@ test "only spaces, tabs and more breaks may follow a line break in a comment" {
     }
 
     expect refused_line(concat(["boundary 0,0 4,0 0,4 #", [0xe2], "{first}", [0x85]])) == 1
+  }
+}
+
+// Some of these share bytes with a line break. A ? stands for the byte 0x85, which isn't UTF-8.
+const comment_parts = [
+  "#",
+  " ",
+  "\t",
+  ":",
+  "boundary",
+  "obstacle",
+  "point",
+  "1,1",
+  "Å",
+  "\u{a0}",
+  "\u{2026}",
+  "?",
+]
+
+fn any_comment(start: Str) -> Text {
+  parts = List.filled_by(Sim.below(6), _ => "{sim.one_of(comment_parts)}")
+  "{sim.one_of(["#", " # "])}{start}{parts.join("")}{any_blanks()}"
+}
+
+test "no other comment changes a plan's shapes or their names" (dents: u8) {
+  (lines, features) = written(any_rough_plan(any_site(), dents))
+  var noted = List<Text>()
+  for line in lines {
+    // Among a shape's lines, a comment mustn't be a heading. After a bare keyword, it has no colon.
+    start = if is_numbers(line) { sim.one_of(["points", "Obstacle", "1,1 ", ":"]) } else { "" }
+    for _ in 0..Sim.below(3) { noted.push(any_comment(start)) }
+    comment = any_comment("")
+    noted.push(
+      line + if Keyword.from_name(line) is none { comment } else { comment.replace(":", "") }
+    )
+  }
+
+  noted.push(any_comment(""))
+  for ending in ["\n", "\r\n"] {
+    found = read(noted.join(ending).bytes.replace("?", [0x85])).features
+    expect found.map(feature => (feature.shape, feature.name))
+      == features.map(feature => (feature.shape, feature.name))
   }
 }
