@@ -76,8 +76,10 @@ done
 
 # Output that can't be written is an error.
 if [ -w /dev/full ]; then
-  code=0
-  "$PROGRAM" diamond > /dev/full 2> err || code=$?
-  [ "$code" = 3 ]
-  grep -q "the output is incomplete" err
+  for arguments in "diamond" "diamond --top 9999" "--help" "-h"; do
+    code=0
+    "$PROGRAM" $arguments > /dev/full 2> err || code=$?
+    [ "$code" = 3 ] || { echo "$arguments: exited with $code on a full disk"; exit 1; }
+    grep -q "the output is incomplete" err
+  done
 fi
