@@ -34,6 +34,19 @@ fn complain(exit_code: u8, message: Str) -> u8 {
   io.report(exit_code, "freerect: {system.unquoted_line(message)}")
 }
 
+fn complain_of_lost_output(error: io.Error) -> u8 {
+  complain(output_lost, "the output is incomplete: {error}")
+}
+
+// cli can print the help itself, but would exit with 101 if it couldn't be written.
+fn print_help(lines: [LogLine]) -> u8 {
+  io.with_stdout(print => for line in lines { print("{line}\n") }) catch e {
+    return complain_of_lost_output(e)
+  }
+
+  0
+}
+
 fn main() -> u8 {
   // The search is for just what was asked, in the plan that was read.
   claim before report.solve(searched, asked, count) {
@@ -48,7 +61,10 @@ fn main() -> u8 {
     (result == nothing_fits) == placements.is_empty()
   }
 
-  options = cli.read<Options>("freerect", reject_repeats: true) catch e { return cli.report(e) }
+  options = cli.read<Options>("freerect", reject_repeats: true, prints_help: false) catch e {
+    return if e.reason is :help { print_help(e.help) } else { cli.report(e) }
+  }
+
   input = io.reader_or_stdin(options.plan?.path()).read_all() catch e {
     return complain(bad_input, "{e}")
   }
@@ -64,7 +80,7 @@ fn main() -> u8 {
     var survey = Survey(plan)
     for index, placement in found { print(report.describe(edit survey, index + 1, placement)) }
   }) catch e {
-    return complain(output_lost, "the output is incomplete: {e}")
+    return complain_of_lost_output(e)
   }
 
   0

@@ -101,6 +101,15 @@ test "it exits with 2 for a bad plan or a bad option" with scenarios {
   })
 }
 
+test "--help prints the usage" with scenarios {
+  with_tool(() => {
+    result = run_command("--help")
+    expect (result.exit_code, result.stderr) == (0, "")
+    expect result.stdout.starts_with("usage: freerect [options] [PLAN]\nLists the biggest")
+    expect result.stdout.ends_with("this proportion\n  -h, --help\n")
+  })
+}
+
 test "an option that's given twice is refused" with scenarios {
   (option, first, second) =
     each(("--include", "1,3", "11,1"), ("--ratio", "1:1", "2:1"), ("--top", "1", "2"))
