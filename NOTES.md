@@ -11,6 +11,8 @@ None.
 5. No listed space can grow in any direction, and what's named for each side is just what stops it.
 6. The list skips nothing that's better than its last result, and repeats nothing.
 7. A plan with a mistake in it is refused, with the line to look at. Nothing is rounded or guessed.
+8. A plan with a `#` in a name, numbers below a commented-out heading, or more text after a line break in a comment is refused with its line, whichever kind of shape it's in, and with either LF or CR LF line ends.
+9. Adding or removing any other comment never changes which rectangles I get.
 
 ## Other rules
 - A rectangle's edge may not touch a point to avoid. So a point at 5,5 takes the four cells around it, and leaves 10 x 4 of a 10 x 10 room. One at 5.5,5.5 takes one cell.

@@ -71,7 +71,7 @@ These are about runs that finish. It isn't proved that the program never stops o
 **Also checked on every run:** before anything is printed, each result is checked against the shapes themselves, and each side is checked to have a stop as it's printed. The program stops if one fails. No proof relies on these checks.
 
 **Only tested:**
-- Reading plans and options: that numbers and corners are read as written, that a good plan is accepted, and that a mistake is refused with its line.
+- Reading plans and options: that numbers and corners are read as written, that a good plan is accepted, and that a mistake is refused with its line. That includes the three refusals for comments, and that no other comment changes a plan.
 - Printing, and the other exit codes.
 - Which space is shown when several give the same rectangle.
 
