@@ -92,6 +92,8 @@ fn read_entry(text: Str, comment: [u8], line: Int) -> Entry {
 
 // Drops the spaces and line breaks at the end. It works on bytes, since a comment needn't be UTF-8.
 fn read_comment(bytes: [u8], line: Int) -> [u8] {
+  if bytes.is_empty() { return bytes }
+
   var comment = bytes.trim_end()
   while LineBreak.all.first_where(kind => comment.ends_with(kind.encoded)) is some(last) {
     comment = comment[..comment.size - last.encoded.size].trim_end()
