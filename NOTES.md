@@ -22,7 +22,7 @@ None.
 - A name may be a number, since surveys number their points. `point 5:5,4` is a point named 5, at 5,4.
 - A side's stops are all the shapes that block a cell in the one-cell strip along it, in the plan's order. They needn't touch the rectangle, and a side is never moved by less than a whole cell.
 - Line breaks at the end of a comment count as the line's end, so `# obstacle` and then a form feed is a commented-out heading.
-- A comment on its own line is a commented-out heading even if it's prose, as `# point of entry` is, or a whole shape of one line. So neither can go among another shape's lines.
+- A comment on its own line whose first word is a keyword is a commented-out heading even if it's prose, as `# point of entry` is, or a whole shape of one line. So neither can go among another shape's lines.
 - A shape with no name goes by its keyword. Names may repeat, since each is shown with its line.
 - No word of a name may start like X,Y, since it may be a corner that's on the wrong side of the colon. So `column 3,4:` is refused, and `column (3,4):` is a name.
 - A ratio may have decimals, and is put in lowest terms: 2.35:1 is 47:20, so nothing smaller than 47 x 20 has it.
