@@ -4,7 +4,7 @@ import io
 import system
 import ./geometry { Point }
 import ./plan_file
-import ./query { Query, Ratio }
+import ./query { Dimensions, Query, Ratio }
 import ./report
 import ./search { Count }
 import ./survey { Survey }
@@ -17,13 +17,18 @@ import ./survey { Survey }
 //   point drain: 30,5
 data Options {
   plan: cli.FileOrDash?,
-  top: Count = 5,   // how many rectangles to list
-  include: Point?,  // only list rectangles that include this point
-  ratio: Ratio?,    // rank by the largest rectangle of exactly this proportion
+  top: Count = 5,    // how many rectangles to list
+  include: Point?,   // only list rectangles that include this point
+  ratio: Ratio?,     // rank by the largest rectangle of exactly this proportion
+  min: Dimensions?,  // only list rectangles that are at least this wide and high
 }
 
 Options is cli.Cli {
-  plan as "PLAN", top as "-n --top N", include as "--include X,Y", ratio as "--ratio W:H"
+  plan as "PLAN",
+  top as "-n --top N",
+  include as "--include X,Y",
+  ratio as "--ratio W:H",
+  min as "--min WxH"
 }
 
 const nothing_fits: u8 = 1
@@ -52,7 +57,10 @@ fn main() -> u8 {
   claim before report.solve(searched, asked, count) {
     (any plan_file.read(_) returned given { given == searched })
       and any cli.read<Options>(_, _, _, _, _) returned given {
-        asked.include == given.include and asked.ratio == given.ratio and count == given.top
+        asked.include == given.include
+          and asked.ratio == given.ratio
+          and asked.min_size == given.min
+          and count == given.top
       }
   }
 
@@ -70,7 +78,7 @@ fn main() -> u8 {
   }
 
   plan = plan_file.read(input) catch mistake { return complain(bad_input, "{mistake}") }
-  query = Query { include: options.include, ratio: options.ratio }
+  query = Query { include: options.include, ratio: options.ratio, min_size: options.min }
   found = report.solve(plan, query, options.top)
   if found.is_empty() {
     return complain(nothing_fits, report.describe_nothing(query))

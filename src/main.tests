@@ -86,6 +86,20 @@ test "--ratio shows the rectangle and the space around it" with scenarios {
   })
 }
 
+test "--min leaves out what's too narrow or too low" with scenarios {
+  with_tool(() => {
+    expect run_command("room --min 7x4") == run_command("room --top 1")
+    expect run_command("room --min 8x3").stdout.starts_with("1. 8 x 3, area 24, from 3,0 to 11,3")
+    expect run_command("room --min 6x7") == refused(1, "no clear rectangle of at least 6 x 7 fits")
+    expect run_command("room --min 7x1 --ratio 1:1")
+      == refused(1, "no clear 1:1 rectangle of at least 7 x 1 fits")
+    expect run_command("room --min 0x1") == refused(
+      2,
+      "--min must be WIDTHxHEIGHT, as in 113x172, each a whole number from 1 to 20,000 (see --help)",
+    )
+  })
+}
+
 test "it exits with 1 if nothing fits" with scenarios {
   with_tool(() => {
     expect run_command("", input: "boundary 0,0 1,0 0,1") == refused(1, "no clear rectangle fits")
@@ -106,13 +120,17 @@ test "--help prints the usage" with scenarios {
     result = run_command("--help")
     expect (result.exit_code, result.stderr) == (0, "")
     expect result.stdout.starts_with("usage: freerect [options] [PLAN]\nLists the biggest")
-    expect result.stdout.ends_with("this proportion\n  -h, --help\n")
+    expect result.stdout.ends_with("this wide and high\n  -h, --help\n")
   })
 }
 
 test "an option that's given twice is refused" with scenarios {
-  (option, first, second) =
-    each(("--include", "1,3", "11,1"), ("--ratio", "1:1", "2:1"), ("--top", "1", "2"))
+  (option, first, second) = each(
+    ("--include", "1,3", "11,1"),
+    ("--ratio", "1:1", "2:1"),
+    ("--top", "1", "2"),
+    ("--min", "1x1", "1x1"),
+  )
   with_tool(() => {
     expect run_command("room {option} {first} {option} {second}")
       == refused(2, "{option} was given twice (see --help)")
@@ -264,18 +282,26 @@ test "the whole output is the exact model's, on rough plans" (
   dents: u8,
   top: Top,
   parts: (Part, Part),
+  lengths: (Part, Part),
 ) with scenarios {
   site = any_site()
   plan = any_rough_plan(site, dents)
   clear = exact_model.clear_rects(plan, site)
   (point, ratio) = (any_point_in(site), Ratio(parts.0, parts.1))
   (include_option, ratio_option) = ("--include {point}", "--ratio {parts.0}:{parts.1}")
+  (size, size_text) =
+    (Dimensions { width: lengths.0, height: lengths.1 }, "{lengths.0}x{lengths.1}")
   with_tool(() => {
     for (options, query) in [
       ("", Query {}),
       (include_option, Query { include: point }),
       (ratio_option, Query { ratio }),
       ("{include_option} {ratio_option}", Query { include: point, ratio }),
+      ("--min {size_text}", Query { min_size: size }),
+      (
+        "--min {size_text} {include_option} {ratio_option}",
+        Query { include: point, ratio, min_size: size },
+      ),
     ] {
       placements = model.placements(clear, query)
       result = run_command("--top {top} {options}", input: plan_text(plan))

@@ -72,8 +72,13 @@ pub fn grown(rect: Rect, side: Side) -> Rect {
 
 pub fn qualifies(rect: Rect, query: Query) -> Bool {
   if query.include is some(point) and not includes(rect, point) { return false }
+  (width, height) = (rect.right - rect.left, rect.top - rect.bottom)
+  if query.min_size is some(least) and (width < least.width or height < least.height) {
+    return false
+  }
+
   ratio = query.ratio else return true
-  (rect.right - rect.left) * ratio.height == (rect.top - rect.bottom) * ratio.width
+  width * ratio.height == height * ratio.width
 }
 
 fn is_better(a: Rect, b: Rect) -> Bool {

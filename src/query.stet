@@ -34,15 +34,32 @@ pub Ratio is FromText {
   }
 }
 
-pub data Query { include: Point? = none, ratio: Ratio? = none }
+type Length = Int where 1 <= it <= 20_000
+
+pub data Dimensions { width: Length, height: Length }
+
+pub Dimensions is Shown {
+  fn text(self) -> Text { "{@width} x {@height}" }
+}
+
+fn read_length(text: Str) -> Length? { Length.of(try text.parse_digits(10)) }
+
+pub Dimensions is FromText {
+  misfit = "must be WIDTHxHEIGHT, as in 113x172, each a whole number from 1 to 20,000"
+
+  fn read(text: Str) -> Dimensions? {
+    (width, height) = text.cut('x')
+    Dimensions { width: try read_length(width), height: try read_length(try height) }
+  }
+}
+
+pub data Query { include: Point? = none, ratio: Ratio? = none, min_size: Dimensions? = none }
 
 pub spec fn Query.allows(self, rect: Rect) -> Bool {
-  (if @include is some(point) { rect.holds_point(point) } else { true })
-    and if @ratio is some(ratio) {
-      (rect.right - rect.left) * ratio.height == (rect.top - rect.bottom) * ratio.width
-    } else {
-      true
-    }
+  (width, height) = (rect.right - rect.left, rect.top - rect.bottom)
+  (@include is not some(point) or rect.holds_point(point))
+    and (@ratio is not some(ratio) or width * ratio.height == height * ratio.width)
+    and (@min_size is not some(least) or (width >= least.width and height >= least.height))
 }
 
 // Whether `rect` is in the space and meets the conditions, and beats any other that does.
@@ -50,6 +67,10 @@ pub spec fn Query.is_best_in(self, space: Rect, rect: Rect) -> Bool {
   space.holds(rect) and @allows(rect) and every other: Rect {
     if space.holds(other) and @allows(other) { other == rect or rect.beats(other) }
   }
+}
+
+fn Query.is_too_small(self, width: Int, height: Int) -> Bool {
+  @min_size is some(least) and (width < least.width or height < least.height)
 }
 
 // The best rectangle in a space that meets the conditions, if any does.
@@ -60,12 +81,14 @@ pub fn Query.fit(self, space: Rect) -> Rect? {
   }
 
   if @include is some(point) and not space.includes(point) { return none }
+  if @is_too_small(space.width(), space.height()) { return none }
   ratio = @ratio else return space
 
   scale = min(space.width() / ratio.width, space.height() / ratio.height)
   proof scale_is_largest(ratio, space, scale)
   if scale == 0 { return none }
   (width, height) = (scale * ratio.width, scale * ratio.height)
+  if @is_too_small(width, height) { return none }
 
   // It sits in the space's bottom left corner, unless it has to move to reach the point.
   var left = space.left, bottom = space.bottom

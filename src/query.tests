@@ -22,3 +22,24 @@ test "a fit moves no further than it must to include the point" {
   expect Query { ratio: Ratio(1, 1), include: point("1,6.5") }.fit(rect(0, 0, 2, 9))
     == rect(0, 5, 2, 7)
 }
+
+test "a size is two whole numbers from 1 to 20,000" {
+  expect Dimensions.read("113x172") == Dimensions { width: 113, height: 172 }
+  expect Dimensions.read("1x20000") == Dimensions { width: 1, height: 20_000 }
+  expect Dimensions.read(each("", "3", "3x", "x4", "3x4x5", "3X4", "3 x 4", "3:4")) is none
+
+  bad = each("0", "20001", "-3", "+3", "3.0", "1e2", "1,000", "18446744073709551619")
+  expect Dimensions.read("{bad}x4") is none and Dimensions.read("4x{bad}") is none
+}
+
+test "a least size leaves out slivers, and isn't turned on its side" {
+  query = Query { min_size: Dimensions { width: 3, height: 2 } }
+  expect query.fit(rect(1, 1, 4, 3)) == rect(1, 1, 4, 3)
+  expect query.fit(each(rect(0, 0, 2, 3), rect(0, 0, 99, 1))) is none
+}
+
+test "at a proportion, it's the rectangle that has to have the least size" {
+  query = Query { ratio: Ratio(1, 1), min_size: Dimensions { width: 3, height: 2 } }
+  expect query.fit(rect(0, 0, 9, 2)) is none
+  expect query.fit(rect(0, 0, 9, 3)) == rect(0, 0, 3, 3)
+}

@@ -79,5 +79,6 @@ pub fn describe(edit survey: Survey, position: Int, placement: Placement) -> Tex
 pub fn describe_nothing(query: Query) -> Text {
   place = if query.include is some(point) { "includes {point}" } else { "fits" }
   proportion = if query.ratio is some(ratio) { "{ratio} " } else { "" }
-  "no clear {proportion}rectangle {place}"
+  least = if query.min_size is some(size) { "of at least {size} " } else { "" }
+  "no clear {proportion}rectangle {least}{place}"
 }
