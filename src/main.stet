@@ -17,18 +17,22 @@ import ./survey { Survey }
 //   point drain: 30,5
 data Options {
   plan: cli.FileOrDash?,
-  top: Count = 5,    // how many rectangles to list
-  include: Point?,   // only list rectangles that include this point
-  ratio: Ratio?,     // rank by the largest rectangle of exactly this proportion
-  min: Dimensions?,  // only list rectangles that are at least this wide and high
+  top: Count = 5,     // how many rectangles to list
+  include: Point?,    // only list rectangles that include this point
+  ratio: Ratio?,      // rank by the largest rectangle of exactly this proportion
+  min: Dimensions?,   // only list rectangles that are at least this wide and high
+  size: Dimensions?,  // only list rectangles of exactly this width and height
 }
+  where size is none or ratio is none, "--size can't be used with --ratio",
+    size is none or min is none, "--size can't be used with --min"
 
 Options is cli.Cli {
   plan as "PLAN",
   top as "-n --top N",
   include as "--include X,Y",
   ratio as "--ratio W:H",
-  min as "--min WxH"
+  min as "--min WxH",
+  size as "--size WxH"
 }
 
 const nothing_fits: u8 = 1
@@ -60,6 +64,7 @@ fn main() -> u8 {
         asked.include == given.include
           and asked.ratio == given.ratio
           and asked.min_size == given.min
+          and asked.size == given.size
           and count == given.top
       }
   }
@@ -78,7 +83,13 @@ fn main() -> u8 {
   }
 
   plan = plan_file.read(input) catch mistake { return complain(bad_input, "{mistake}") }
-  query = Query { include: options.include, ratio: options.ratio, min_size: options.min }
+  query = Query {
+    include: options.include,
+    ratio: options.ratio,
+    min_size: options.min,
+    size: options.size,
+  }
+
   found = report.solve(plan, query, options.top)
   if found.is_empty() {
     return complain(nothing_fits, report.describe_nothing(query))

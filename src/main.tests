@@ -120,7 +120,7 @@ test "--help prints the usage" with scenarios {
     result = run_command("--help")
     expect (result.exit_code, result.stderr) == (0, "")
     expect result.stdout.starts_with("usage: freerect [options] [PLAN]\nLists the biggest")
-    expect result.stdout.ends_with("this wide and high\n  -h, --help\n")
+    expect result.stdout.ends_with("this width and height\n  -h, --help\n")
   })
 }
 
@@ -130,6 +130,7 @@ test "an option that's given twice is refused" with scenarios {
     ("--ratio", "1:1", "2:1"),
     ("--top", "1", "2"),
     ("--min", "1x1", "1x1"),
+    ("--size", "1x1", "2x2"),
   )
   with_tool(() => {
     expect run_command("room {option} {first} {option} {second}")
@@ -163,6 +164,37 @@ test "a name may be a number" with scenarios {
 
   with_tool(() => {
     expect run_command("--top 1", input: "{square_room}\npoint 5:5,4\n") == expected
+  })
+}
+
+test "--size gives one rectangle for each space, and shows the space" with scenarios {
+  plan = "{square_room}\nobstacle shed: 0,0 3,0 3,3 0,3\n"
+  expected = printed("""
+    1. 4 x 3, area 12, from 3,0 to 7,3
+       in the space 7 x 10, area 70, from 3,0 to 10,10
+       left:   shed (line 2)
+       right:  boundary (line 1)
+       bottom: boundary (line 1)
+       top:    boundary (line 1)
+    2. 4 x 3, area 12, from 0,3 to 4,6
+       in the space 10 x 7, area 70, from 0,3 to 10,10
+       left:   boundary (line 1)
+       right:  boundary (line 1)
+       bottom: shed (line 2)
+       top:    boundary (line 1)
+    """)
+
+  with_tool(() => {
+    expect run_command("--size 4x3", input: plan) == expected
+    expect run_command("--size 8x8", input: plan) == refused(1, "no clear 8 x 8 rectangle fits")
+  })
+}
+
+test "--size is refused with --ratio or --min" with scenarios {
+  (option, value) = each(("--ratio", "4:3"), ("--min", "1x1"))
+  with_tool(() => {
+    expect run_command("--size 4x3 {option} {value}", input: square_room)
+      == refused(2, "--size can't be used with {option} (see --help)")
   })
 }
 
@@ -297,6 +329,8 @@ test "the whole output is the exact model's, on rough plans" (
       (include_option, Query { include: point }),
       (ratio_option, Query { ratio }),
       ("{include_option} {ratio_option}", Query { include: point, ratio }),
+      ("--size {size_text}", Query { size }),
+      ("--size {size_text} {include_option}", Query { include: point, size }),
       ("--min {size_text}", Query { min_size: size }),
       (
         "--min {size_text} {include_option} {ratio_option}",

@@ -77,6 +77,7 @@ pub fn qualifies(rect: Rect, query: Query) -> Bool {
     return false
   }
 
+  if query.size is some(size) and (width != size.width or height != size.height) { return false }
   ratio = query.ratio else return true
   width * ratio.height == height * ratio.width
 }

@@ -53,13 +53,19 @@ pub Dimensions is FromText {
   }
 }
 
-pub data Query { include: Point? = none, ratio: Ratio? = none, min_size: Dimensions? = none }
+pub data Query {
+  include: Point? = none,
+  ratio: Ratio? = none,
+  min_size: Dimensions? = none,
+  size: Dimensions? = none,
+} where size is none or (ratio is none and min_size is none)
 
 pub spec fn Query.allows(self, rect: Rect) -> Bool {
   (width, height) = (rect.right - rect.left, rect.top - rect.bottom)
   (@include is not some(point) or rect.holds_point(point))
     and (@ratio is not some(ratio) or width * ratio.height == height * ratio.width)
     and (@min_size is not some(least) or (width >= least.width and height >= least.height))
+    and (@size is not some(exact) or (width == exact.width and height == exact.height))
 }
 
 // Whether `rect` is in the space and meets the conditions, and beats any other that does.
@@ -69,8 +75,17 @@ pub spec fn Query.is_best_in(self, space: Rect, rect: Rect) -> Bool {
   }
 }
 
-fn Query.is_too_small(self, width: Int, height: Int) -> Bool {
-  @min_size is some(least) and (width < least.width or height < least.height)
+// The greatest width and height that fit in a space, at the size or proportion that's asked for.
+fn Query.largest_in(self, space: Rect) -> (Int, Int)? {
+  if @size is some(size) {
+    if size.width > space.width() or size.height > space.height() { return none }
+    return (size.width, size.height)
+  }
+
+  ratio = @ratio else return (space.width(), space.height())
+  scale = min(space.width() / ratio.width, space.height() / ratio.height)
+  proof scale_is_largest(ratio, space, scale)
+  if scale == 0 { none } else { (scale * ratio.width, scale * ratio.height) }
 }
 
 // The best rectangle in a space that meets the conditions, if any does.
@@ -81,14 +96,8 @@ pub fn Query.fit(self, space: Rect) -> Rect? {
   }
 
   if @include is some(point) and not space.includes(point) { return none }
-  if @is_too_small(space.width(), space.height()) { return none }
-  ratio = @ratio else return space
-
-  scale = min(space.width() / ratio.width, space.height() / ratio.height)
-  proof scale_is_largest(ratio, space, scale)
-  if scale == 0 { return none }
-  (width, height) = (scale * ratio.width, scale * ratio.height)
-  if @is_too_small(width, height) { return none }
+  (width, height) = try @largest_in(space)
+  if @min_size is some(least) and (width < least.width or height < least.height) { return none }
 
   // It sits in the space's bottom left corner, unless it has to move to reach the point.
   var left = space.left, bottom = space.bottom

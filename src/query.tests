@@ -43,3 +43,10 @@ test "at a proportion, it's the rectangle that has to have the least size" {
   expect query.fit(rect(0, 0, 9, 2)) is none
   expect query.fit(rect(0, 0, 9, 3)) == rect(0, 0, 3, 3)
 }
+
+test "an exact size sits low and left, reaches the point, and isn't turned on its side" {
+  size = Dimensions { width: 4, height: 2 }
+  expect Query { size }.fit(rect(1, 1, 9, 9)) == rect(1, 1, 5, 3)
+  expect Query { size, include: point("6.5,9") }.fit(rect(1, 1, 9, 9)) == rect(3, 7, 7, 9)
+  expect Query { size }.fit(each(rect(0, 0, 3, 9), rect(0, 0, 9, 1))) is none
+}

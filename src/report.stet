@@ -79,6 +79,7 @@ pub fn describe(edit survey: Survey, position: Int, placement: Placement) -> Tex
 pub fn describe_nothing(query: Query) -> Text {
   place = if query.include is some(point) { "includes {point}" } else { "fits" }
   proportion = if query.ratio is some(ratio) { "{ratio} " } else { "" }
+  exact = if query.size is some(size) { "{size} " } else { "" }
   least = if query.min_size is some(size) { "of at least {size} " } else { "" }
-  "no clear {proportion}rectangle {least}{place}"
+  "no clear {proportion}{exact}rectangle {least}{place}"
 }

@@ -8,7 +8,7 @@ import ./spaces { Sweep }
 
 pub type Count = Int where it >= 1, "must be at least 1"
 
-// A result, and the space that it's in. They only differ at a fixed proportion.
+// A result, and the space that it's in. They only differ at a fixed proportion or size.
 pub data Placement { rect: Rect, space: Rect }
 
 // The larger comes first, then the lower, then the one further left, and then the wider.
