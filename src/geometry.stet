@@ -14,6 +14,9 @@ pub data Rect { left: Int, bottom: Int, right: Int, top: Int } where left < righ
 
 pub type Side = left | right | bottom | top
 
+// A margin or a gap, in cells. It's measured along the axes.
+pub type Distance = Int where 0 <= it <= 20_000, "must be from 0 to 20,000"
+
 pub fn read_number(text: Str) -> Millionths? { Millionths.of((try Written.read(text)).units) }
 
 fn number_text(number: Millionths) -> Text { Written.units(number).text().without_trailing_zeros() }
@@ -57,6 +60,37 @@ pub fn Rect.strip_beyond(self, side: Side) -> Rect {
     :bottom => Rect { ..self, bottom: @bottom - 1, top: @bottom }
     :top => Rect { ..self, bottom: @top, top: @top + 1 }
   }
+}
+
+// The rectangle with all four sides moved out.
+pub fn Rect.padded(self, distance: Distance) -> Rect {
+  claim @pads_to(result, distance)
+
+  Rect {
+    left: @left - distance,
+    bottom: @bottom - distance,
+    right: @right + distance,
+    top: @top + distance,
+  }
+}
+
+// The rectangle with all four sides moved in, if that leaves anything.
+pub fn Rect.inset(self, distance: Distance) -> Rect? {
+  if min(@width(), @height()) <= 2 * distance { return none }
+  Rect {
+    left: @left + distance,
+    bottom: @bottom + distance,
+    right: @right - distance,
+    top: @top - distance,
+  }
+}
+
+// Whether moving all four sides out by `distance` gives `outer`.
+pub spec fn Rect.pads_to(self, outer: Rect, distance: Int) -> Bool {
+  outer.left == @left - distance
+    and outer.bottom == @bottom - distance
+    and outer.right == @right + distance
+    and outer.top == @top + distance
 }
 
 pub spec fn Rect.holds(self, inner: Rect) -> Bool {

@@ -40,6 +40,19 @@ pub spec fn Grid.is_space(self, rect: Rect) -> Bool {
   @is_space_at(rect.left - x, rect.bottom - y, rect.right - x, rect.top - y)
 }
 
+// And for a rectangle together with a margin around it.
+pub spec fn Grid.is_clear_around(self, rect: Rect, margin: Int) -> Bool {
+  (left, right) = (rect.left - @frame.left, rect.right - @frame.left)
+  (bottom, top) = (rect.bottom - @frame.bottom, rect.top - @frame.bottom)
+  @is_clear_at(left - margin, bottom - margin, right + margin, top + margin)
+}
+
+pub spec fn Grid.is_space_around(self, rect: Rect, margin: Int) -> Bool {
+  (left, right) = (rect.left - @frame.left, rect.right - @frame.left)
+  (bottom, top) = (rect.bottom - @frame.bottom, rect.top - @frame.bottom)
+  @is_space_at(left - margin, bottom - margin, right + margin, top + margin)
+}
+
 spec fn Grid.has_clear(self, cell: Rect) -> Bool {
   cell.is_cell()
     and @frame.holds(cell)

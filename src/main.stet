@@ -2,7 +2,7 @@
 import cli
 import io
 import system
-import ./geometry { Point }
+import ./geometry { Distance, Point }
 import ./plan_file
 import ./query { Dimensions, Query, Ratio }
 import ./report
@@ -22,6 +22,7 @@ data Options {
   ratio: Ratio?,      // rank by the largest rectangle of exactly this proportion
   min: Dimensions?,   // only list rectangles that are at least this wide and high
   size: Dimensions?,  // only list rectangles of exactly this width and height
+  margin: Distance?,  // keep this far from the boundary, obstacles and points (0 by default)
 }
   where size is none or ratio is none, "--size can't be used with --ratio",
     size is none or min is none, "--size can't be used with --min"
@@ -32,7 +33,8 @@ Options is cli.Cli {
   include as "--include X,Y",
   ratio as "--ratio W:H",
   min as "--min WxH",
-  size as "--size WxH"
+  size as "--size WxH",
+  margin as "--margin M"
 }
 
 const nothing_fits: u8 = 1
@@ -65,6 +67,7 @@ fn main() -> u8 {
           and asked.ratio == given.ratio
           and asked.min_size == given.min
           and asked.size == given.size
+          and asked.margin == (given.margin else 0)
           and count == given.top
       }
   }
@@ -88,16 +91,19 @@ fn main() -> u8 {
     ratio: options.ratio,
     min_size: options.min,
     size: options.size,
+    margin: options.margin else 0,
   }
 
   found = report.solve(plan, query, options.top)
   if found.is_empty() {
-    return complain(nothing_fits, report.describe_nothing(query))
+    return complain(nothing_fits, report.describe_nothing(query, options.margin is not none))
   }
 
   io.with_stdout(print => {
     var survey = Survey(plan)
-    for index, placement in found { print(report.describe(edit survey, index + 1, placement)) }
+    for index, placement in found {
+      print(report.describe(edit survey, index + 1, placement, query.margin))
+    }
   }) catch e {
     return complain_of_lost_output(e)
   }

@@ -120,7 +120,7 @@ test "--help prints the usage" with scenarios {
     result = run_command("--help")
     expect (result.exit_code, result.stderr) == (0, "")
     expect result.stdout.starts_with("usage: freerect [options] [PLAN]\nLists the biggest")
-    expect result.stdout.ends_with("this width and height\n  -h, --help\n")
+    expect result.stdout.ends_with("points (0 by default)\n  -h, --help\n")
   })
 }
 
@@ -131,6 +131,7 @@ test "an option that's given twice is refused" with scenarios {
     ("--top", "1", "2"),
     ("--min", "1x1", "1x1"),
     ("--size", "1x1", "2x2"),
+    ("--margin", "0", "0"),
   )
   with_tool(() => {
     expect run_command("room {option} {first} {option} {second}")
@@ -195,6 +196,59 @@ test "--size is refused with --ratio or --min" with scenarios {
   with_tool(() => {
     expect run_command("--size 4x3 {option} {value}", input: square_room)
       == refused(2, "--size can't be used with {option} (see --help)")
+  })
+}
+
+test "--margin is a setback, and a side is stopped by what it would come too close to"
+    with scenarios {
+  expected = printed("""
+    1. 4 x 4, area 16, from 1,1 to 5,5
+       left:   boundary (line 1)
+       right:  boundary (line 1)
+       bottom: boundary (line 1)
+       top:    boundary (line 1)
+    2. 5 x 3, area 15, from 1,1 to 6,4
+       left:   boundary (line 1)
+       right:  boundary (line 1), drain (line 2)
+       bottom: boundary (line 1)
+       top:    boundary (line 1)
+    """)
+
+  with_tool(() => {
+    expect run_command("--margin 1 --top 2", input: "boundary 0,0 12,0 0,12\npoint drain: 8,1\n")
+      == expected
+    expect run_command("room --margin 0") == run_command("room")
+  })
+}
+
+test "if nothing fits, the message has the margin that was given" with scenarios {
+  (options, message) = each(
+    ("--margin 5", "rectangle fits with a margin of 5"),
+    ("--margin 20000", "rectangle fits with a margin of 20000"),
+    ("--margin 2 --include 1,5", "rectangle includes 1,5 with a margin of 2"),
+    ("--margin 1 --size 9x2", "9 x 2 rectangle fits with a margin of 1"),
+    ("--margin 0 --min 11x1", "rectangle of at least 11 x 1 fits with a margin of 0"),
+  )
+  with_tool(() => {
+    expect run_command(options, input: square_room) == refused(1, "no clear {message}")
+  })
+}
+
+test "a distance is a whole number from 0 to 20,000" with scenarios {
+  option = "--margin"
+  with_tool(() => {
+    for value in ["-1", "20001"] {
+      expect run_command("room {option} {value}")
+        == refused(2, "{option}: must be from 0 to 20,000 (see --help)")
+    }
+
+    for value in ["1.5", "1e2", "1,000", "1_000", "0x10", "wide"] {
+      expect run_command("room {option} {value}")
+        == refused(2, "{option} has to be an integer (see --help)")
+    }
+
+    expect run_command("room {option} 18446744073709551617")
+      == refused(2, "{option} is out of range (see --help)")
   })
 }
 
@@ -268,14 +322,19 @@ fn expected_rect(rect: Rect) -> Text {
   "{right - left} x {top - bottom}, area {model.area(rect)}, from {left},{bottom} to {right},{top}"
 }
 
-fn expected_list(plan: Plan, placements: [Placement], blocks: fn(Shape, Rect) -> Bool) -> Text {
+fn expected_list(
+  plan: Plan,
+  placements: [Placement],
+  margin: Int,
+  blocks: fn(Shape, Rect) -> Bool,
+) -> Text {
   var text = ""
   for index, found in placements {
     text.add("{index + 1}. {expected_rect(found.rect)}\n")
     if found.rect != found.space { text.add("   in the space {expected_rect(found.space)}\n") }
     for side in Side.all {
       grown = model.grown(found.space, side)
-      stops = plan.features.filter(feature => blocks(feature.shape, grown))
+      stops = plan.features.filter(feature => blocks(feature.shape, model.moved_out(grown, margin)))
       text.add("   {side.name}:".pad_end(11))
       text.add(stops.map(stop => "{stop.name} (line {stop.line})").join(", ") + "\n")
     }
@@ -299,7 +358,7 @@ test "the whole output is the model's" (extra_corners: u8, has_point: Bool, has_
     arguments += " --ratio 4:2"
   }
 
-  expected = expected_list(plan, model.placements(model.clear_rects(plan), query), model.blocks)
+  expected = expected_list(plan, model.placements(model.clear_rects(plan), query), 0, model.blocks)
   with_tool(() => {
     result = run_command(arguments, input: plan_text(plan))
     expect result.stdout == expected
@@ -309,12 +368,14 @@ test "the whole output is the model's" (extra_corners: u8, has_point: Bool, has_
 
 type Top = Int where 1 <= it <= 40
 type Part = Int where 1 <= it <= 4
+type Setback = Int where 1 <= it <= 2
 
 test "the whole output is the exact model's, on rough plans" (
   dents: u8,
   top: Top,
   parts: (Part, Part),
   lengths: (Part, Part),
+  margin: Setback,
 ) with scenarios {
   site = any_site()
   plan = any_rough_plan(site, dents)
@@ -336,10 +397,18 @@ test "the whole output is the exact model's, on rough plans" (
         "--min {size_text} {include_option} {ratio_option}",
         Query { include: point, ratio, min_size: size },
       ),
+      ("--margin {margin}", Query { margin }),
+      ("--margin {margin} {ratio_option}", Query { margin, ratio }),
+      ("--margin {margin} --min {size_text}", Query { margin, min_size: size }),
+      (
+        "--margin {margin} --size {size_text} {include_option}",
+        Query { margin, include: point, size },
+      ),
     ] {
-      placements = model.placements(clear, query)
+      placements = model.placements(model.keeping_margin(clear, query.margin), query)
       result = run_command("--top {top} {options}", input: plan_text(plan))
-      expect result.stdout == expected_list(plan, placements.first_items(top), exact_model.blocks)
+      expect result.stdout
+        == expected_list(plan, placements.first_items(top), query.margin, exact_model.blocks)
       expect result.exit_code == if placements.is_empty() { 1 } else { 0 }
     }
   })

@@ -70,6 +70,21 @@ pub fn grown(rect: Rect, side: Side) -> Rect {
   }
 }
 
+pub fn moved_out(rect: Rect, margin: Int) -> Rect {
+  var outer = rect
+  for _ in 0..margin {
+    for side in Side.all { outer = grown(outer, side) }
+  }
+
+  outer
+}
+
+// Given every clear rectangle, keeps those that would be clear with all four sides moved out.
+pub fn keeping_margin(clear: [Rect], margin: Int) -> List<Rect> {
+  known = Set.of(clear)
+  clear.filter(rect => known.has(moved_out(rect, margin)))
+}
+
 pub fn qualifies(rect: Rect, query: Query) -> Bool {
   if query.include is some(point) and not includes(rect, point) { return false }
   (width, height) = (rect.right - rect.left, rect.top - rect.bottom)

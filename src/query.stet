@@ -1,7 +1,7 @@
 // The conditions that a user can put on a rectangle.
 part proofs/query
 
-import ./geometry { Point, Rect, read_number, round_up }
+import ./geometry { Distance, Point, Rect, read_number, round_up }
 
 // A proportion in lowest terms, which is also the smallest rectangle that has it.
 pub type Ratio { pub readonly width: Int, pub readonly height: Int } where width > 0 and height > 0
@@ -53,7 +53,9 @@ pub Dimensions is FromText {
   }
 }
 
+// The margin decides which rectangles are clear, and the rest which of those are allowed.
 pub data Query {
+  margin: Distance = 0,
   include: Point? = none,
   ratio: Ratio? = none,
   min_size: Dimensions? = none,

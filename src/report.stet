@@ -1,5 +1,5 @@
 // Answers the user's question: where the best rectangles are, and what stops each side.
-import ./geometry { Rect, Side }
+import ./geometry { Distance, Rect, Side }
 import ./grid { Grid }
 import ./plan { Plan }
 import ./query { Query }
@@ -12,11 +12,12 @@ pub fn solve(plan: Plan, query: Query, count: Count) -> List<Placement> {
     every feature in plan.features { feature.shape.is_respected_by(placement.rect) }
   }
 
+  claim every placement in result { plan.has_room_around(placement.rect, query.margin) }
   claim every placement in result { query.allows(placement.rect) }
 
   // Nobody can find a better rectangle than the first, or find any if the list is empty.
   claim every rival: Rect {
-    if plan.has_room_for(rival) and query.allows(rival) {
+    if plan.has_room_around(rival, query.margin) and query.allows(rival) {
       result.first() is some(first) and (first.rect == rival or first.rect.beats(rival))
     }
   }
@@ -24,12 +25,13 @@ pub fn solve(plan: Plan, query: Query, count: Count) -> List<Placement> {
   // Each result is the best in a space that can't grow, and no such space is passed over.
   claim is_ranked(result) and result.size <= count
   claim every placement in result {
-    plan.has_space(placement.space) and query.is_best_in(placement.space, placement.rect)
+    plan.has_space_around(placement.space, query.margin)
+      and query.is_best_in(placement.space, placement.rect)
   }
 
   claim every space: Rect {
     every rect: Rect {
-      if plan.has_space(space) and query.is_best_in(space, rect) {
+      if plan.has_space_around(space, query.margin) and query.is_best_in(space, rect) {
         accounts_for(result, count, rect)
       }
     }
@@ -38,9 +40,11 @@ pub fn solve(plan: Plan, query: Query, count: Count) -> List<Placement> {
   found = best_placements(Grid.of(plan), query, count)
   var survey = Survey(plan)
   for placement in found {
+    outer = placement.space.padded(query.margin)
+
     // So none of the claims rests on the check below, which only backs up the proof.
-    prove plan.has_room_for(placement.space)
-    if not survey.is_clear(placement.space) { panic("the cells disagree with the plan's shapes") }
+    prove plan.has_room_for(outer)
+    if not survey.is_clear(outer) { panic("the cells disagree with the plan's shapes") }
   }
 
   found
@@ -61,8 +65,13 @@ fn stops_text(edit survey: Survey, space: Rect, side: Side) -> Text {
 }
 
 // One entry of the list. Positions start at 1.
-pub fn describe(edit survey: Survey, position: Int, placement: Placement) -> Text {
-  proved require survey.plan.has_space(placement.space)
+pub fn describe(
+  edit survey: Survey,
+  position: Int,
+  placement: Placement,
+  margin: Distance,
+) -> Text {
+  proved require survey.plan.has_space_around(placement.space, margin)
   claim survey.plan == old survey.plan
 
   Placement { rect, space } = placement
@@ -70,16 +79,18 @@ pub fn describe(edit survey: Survey, position: Int, placement: Placement) -> Tex
   if rect != space { text.add("   in the space {rect_text(space)}\n") }
   for side in Side.all {
     label = "{side.name}:"
-    text.add("   {label.pad_end(8)}{stops_text(edit survey, space, side)}\n")
+    text.add("   {label.pad_end(8)}{stops_text(edit survey, space.padded(margin), side)}\n")
   }
 
   text
 }
 
-pub fn describe_nothing(query: Query) -> Text {
+// A margin of 0 is the default, so it's only mentioned if it was given.
+pub fn describe_nothing(query: Query, is_margin_given: Bool) -> Text {
   place = if query.include is some(point) { "includes {point}" } else { "fits" }
   proportion = if query.ratio is some(ratio) { "{ratio} " } else { "" }
   exact = if query.size is some(size) { "{size} " } else { "" }
   least = if query.min_size is some(size) { "of at least {size} " } else { "" }
-  "no clear {proportion}{exact}rectangle {least}{place}"
+  margin = if is_margin_given { " with a margin of {query.margin}" } else { "" }
+  "no clear {proportion}{exact}rectangle {least}{place}{margin}"
 }

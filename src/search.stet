@@ -27,7 +27,8 @@ pub spec fn accounts_for(list: [Placement], count: Int, rect: Rect) -> Bool {
 }
 
 spec fn is_sound(grid: Grid, query: Query, placement: Placement) -> Bool {
-  grid.is_space(placement.space) and query.is_best_in(placement.space, placement.rect)
+  grid.is_space_around(placement.space, query.margin)
+    and query.is_best_in(placement.space, placement.rect)
 }
 
 // Spaces overlap, so several can give the same rectangle. It's kept once, with the best of them.
@@ -68,7 +69,7 @@ pub fn best_placements(grid: Grid, query: Query, count: Count) -> List<Placement
   // No space is passed over.
   claim every space: Rect {
     every rect: Rect {
-      if grid.is_space(space) and query.is_best_in(space, rect) {
+      if grid.is_space_around(space, query.margin) and query.is_best_in(space, rect) {
         accounts_for(result, count, rect)
       }
     }
@@ -76,7 +77,7 @@ pub fn best_placements(grid: Grid, query: Query, count: Count) -> List<Placement
 
   // Nobody can find a better rectangle than the first, whether or not it fills a space.
   claim every rival: Rect {
-    if grid.is_clear(rival) and query.allows(rival) {
+    if grid.is_clear_around(rival, query.margin) and query.allows(rival) {
       result.first() is some(first) and (first.rect == rival or first.rect.beats(rival))
     }
   }
@@ -85,13 +86,14 @@ pub fn best_placements(grid: Grid, query: Query, count: Count) -> List<Placement
   while sweep.rows_done < grid.rows.size {
     invariant every placement in found { is_sound(grid, query, placement) }
     invariant every space: Rect {
-      if grid.is_space(space) and space.top <= grid.frame.bottom + sweep.rows_done {
+      if grid.is_space_around(space, query.margin)
+          and space.top + query.margin <= grid.frame.bottom + sweep.rows_done {
         is_handled(found, query, count, space)
       }
     }
 
     spec before = found
-    spaces = sweep.advance(grid)
+    spaces = sweep.advance(grid, query.margin)
     fits = placements_in(spaces, query)
     found.extend(fits)
     proof more_accounts(before, fits, count)

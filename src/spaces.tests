@@ -11,9 +11,9 @@ fn in_order(spaces: [Rect]) -> List<Rect> {
   spaces.sorted_by(space => (space.bottom, space.left, space.top, space.right))
 }
 
-fn all_spaces(grid: Grid) -> List<Rect> {
+fn all_spaces(grid: Grid, margin: Distance = 0) -> List<Rect> {
   var sweep = Sweep(grid), spaces = List<Rect>()
-  while sweep.rows_done < grid.rows.size { spaces.append(sweep.advance(grid)) }
+  while sweep.rows_done < grid.rows.size { spaces.append(sweep.advance(grid, margin)) }
   in_order(spaces)
 }
 
@@ -25,6 +25,13 @@ test "a clear grid is one space, and a blocked one has none" {
 test "a blocked cell has a space on each side" {
   expect all_spaces(grid_without(rect(0, 0, 5, 4), [(2, 1)]))
     == [rect(0, 0, 5, 1), rect(0, 0, 2, 4), rect(3, 0, 5, 4), rect(0, 2, 5, 4)]
+}
+
+test "a margin comes off every side, and may leave nothing of a space" {
+  grid = grid_without(rect(0, 0, 9, 5), [(2, 1)])
+  expect all_spaces(grid, 1) == [rect(4, 1, 8, 4), rect(1, 3, 8, 4)]
+  expect all_spaces(grid, 2) == [rect(5, 2, 7, 3)]
+  expect all_spaces(grid, each(3, 20_000)) == []
 }
 
 // Tries every rectangle, and keeps the clear ones that no other clear one holds.

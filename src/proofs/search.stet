@@ -81,30 +81,30 @@ spec fn is_handled(list: [Placement], query: Query, count: Int, space: Rect) -> 
 }
 
 // Any clear rectangle grows into a space.
-spec fn space_around(grid: Grid, rect: Rect) -> Rect {
-  require grid.is_clear(rect)
+spec fn space_around(grid: Grid, margin: Int, rect: Rect) -> Rect {
+  require margin >= 0, grid.is_clear_around(rect, margin)
   decreases (rect.left - grid.frame.left)
     + (rect.bottom - grid.frame.bottom)
     + (grid.frame.right - rect.right)
     + (grid.frame.top - rect.top)
-  claim grid.is_space(result) and result.holds(rect)
+  claim grid.is_space_around(result, margin) and result.holds(rect)
 
-  (left, right) = (rect.left - grid.frame.left, rect.right - grid.frame.left)
-  (bottom, top) = (rect.bottom - grid.frame.bottom, rect.top - grid.frame.bottom)
+  (left, right) = (rect.left - grid.frame.left - margin, rect.right - grid.frame.left + margin)
+  (bottom, top) = (rect.bottom - grid.frame.bottom - margin, rect.top - grid.frame.bottom + margin)
   if grid.is_clear_at(left - 1, bottom, right, top) {
-    return space_around(grid, Rect { ..rect, left: rect.left - 1 })
+    return space_around(grid, margin, Rect { ..rect, left: rect.left - 1 })
   }
 
   if grid.is_clear_at(left, bottom - 1, right, top) {
-    return space_around(grid, Rect { ..rect, bottom: rect.bottom - 1 })
+    return space_around(grid, margin, Rect { ..rect, bottom: rect.bottom - 1 })
   }
 
   if grid.is_clear_at(left, bottom, right + 1, top) {
-    return space_around(grid, Rect { ..rect, right: rect.right + 1 })
+    return space_around(grid, margin, Rect { ..rect, right: rect.right + 1 })
   }
 
   if grid.is_clear_at(left, bottom, right, top + 1) {
-    return space_around(grid, Rect { ..rect, top: rect.top + 1 })
+    return space_around(grid, margin, Rect { ..rect, top: rect.top + 1 })
   }
 
   rect
@@ -113,20 +113,22 @@ spec fn space_around(grid: Grid, rect: Rect) -> Rect {
 proof fn handled_is_complete(grid: Grid, query: Query, count: Int, list: [Placement]) {
   require is_ranked(list)
   require every space: Rect {
-    if grid.is_space(space) { is_handled(list, query, count, space) }
+    if grid.is_space_around(space, query.margin) { is_handled(list, query, count, space) }
   }
 
   claim every space: Rect {
     every rect: Rect {
-      if grid.is_space(space) and query.is_best_in(space, rect) { accounts_for(list, count, rect) }
+      if grid.is_space_around(space, query.margin) and query.is_best_in(space, rect) {
+        accounts_for(list, count, rect)
+      }
     }
   }
 
   claim every rival: Rect {
-    if grid.is_clear(rival) and query.allows(rival) {
+    if grid.is_clear_around(rival, query.margin) and query.allows(rival) {
       list.first() is some(first) and (first.rect == rival or first.rect.beats(rival))
     }
   } by {
-    prove is_handled(list, query, count, space_around(grid, rival))
+    prove is_handled(list, query, count, space_around(grid, query.margin, rival))
   }
 }
