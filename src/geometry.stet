@@ -52,6 +52,30 @@ pub fn Rect.includes(self, point: Point) -> Bool {
     and @bottom * cell_size <= point.y <= @top * cell_size
 }
 
+pub fn Rect.contains(self, inner: Rect) -> Bool {
+  @left <= inner.left and inner.right <= @right and @bottom <= inner.bottom and inner.top <= @top
+}
+
+// Whether they share a cell.
+pub fn Rect.overlaps(self, other: Rect) -> Bool {
+  @left < other.right and other.left < @right and @bottom < other.top and other.bottom < @top
+}
+
+// Whether they share so much as a corner.
+pub fn Rect.touches(self, other: Rect) -> Bool {
+  @left <= other.right and other.left <= @right and @bottom <= other.top and other.bottom <= @top
+}
+
+// The smallest rectangle that holds both.
+pub fn Rect.box_with(self, other: Rect) -> Rect {
+  Rect {
+    left: min(@left, other.left),
+    bottom: min(@bottom, other.bottom),
+    right: max(@right, other.right),
+    top: max(@top, other.top),
+  }
+}
+
 // The cells that the rectangle would gain if one side moved out by a step.
 pub fn Rect.strip_beyond(self, side: Side) -> Rect {
   match side {

@@ -134,3 +134,9 @@ pub fn placements(take clear: List<Rect>, query: Query) -> List<Placement> {
   found.sort_with((a, b) => is_better(a.rect, b.rect))
   found
 }
+
+pub fn are_apart(a: Rect, b: Rect, gap: Int) -> Bool {
+  across = max(a.left, b.left) - min(a.right, b.right)
+  up = max(a.bottom, b.bottom) - min(a.top, b.top)
+  across >= gap or up >= gap
+}

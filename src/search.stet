@@ -11,8 +11,13 @@ pub type Count = Int where it >= 1, "must be at least 1"
 // A result, and the space that it's in. They only differ at a fixed proportion or size.
 pub data Placement { rect: Rect, space: Rect }
 
+pub type Rank = (Int, Int, Int, Int)
+
 // The larger comes first, then the lower, then the one further left, and then the wider.
-fn rank(rect: Rect) -> (Int, Int, Int, Int) { (-rect.area(), rect.bottom, rect.left, rect.top) }
+fn rank(rect: Rect) -> Rank { (-rect.area(), rect.bottom, rect.left, rect.top) }
+
+// Where several spaces give the same rectangle, the best of them comes first.
+pub fn Placement.rank(self) -> (Rank, Rank) { (rank(@rect), rank(@space)) }
 
 pub spec fn is_ranked(list: [Placement]) -> Bool {
   every j in 0..list.size {
@@ -39,7 +44,7 @@ fn keep_best(edit found: List<Placement>, count: Count) {
     if accounts_for(old found, count, rect) { accounts_for(found, count, rect) }
   }
 
-  found.sort_by(placement => (rank(placement.rect), rank(placement.space)))
+  found.sort_by(placement => placement.rank())
   spec sorted = found
   found.dedup_by(placement => placement.rect)
   proof dedup_ranks(sorted)
@@ -47,7 +52,7 @@ fn keep_best(edit found: List<Placement>, count: Count) {
   found.truncate(min(count, found.size))
 }
 
-fn placements_in(spaces: [Rect], query: Query) -> List<Placement> {
+pub fn placements_in(spaces: [Rect], query: Query) -> List<Placement> {
   claim every placement in result {
     spaces.has(placement.space) and query.is_best_in(placement.space, placement.rect)
   }

@@ -91,6 +91,6 @@ pub fn Survey.stops(edit self, rect: Rect, side: Side) -> List<Feature> {
   claim if @plan.has_space(rect) { not result.is_empty() }
 
   strip = rect.strip_beyond(side)
-  proof strip_decides(@plan, rect, strip, box_around(rect, strip))
+  proof strip_decides(@plan, rect, strip, rect.box_with(strip))
   @in_way_of(strip)
 }

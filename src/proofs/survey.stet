@@ -1,15 +1,6 @@
 // Why a strip's features stop a side, and why a district has all those of a rectangle in it.
 part of survey
 
-spec fn box_around(a: Rect, b: Rect) -> Rect {
-  Rect {
-    left: min(a.left, b.left),
-    bottom: min(a.bottom, b.bottom),
-    right: max(a.right, b.right),
-    top: max(a.top, b.top),
-  }
-}
-
 proof fn strip_decides(plan: Plan, rect: Rect, strip: Rect, grown: Rect) {
   require plan.has_room_for(rect), grown.splits_into(rect, strip) or grown.splits_into(strip, rect)
   claim plan.features.filter(feature => not feature.shape.is_respected_by(grown))

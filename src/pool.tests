@@ -1,0 +1,59 @@
+import sim
+import ./exact_model
+import ./model
+import ./query { Dimensions }
+import ./samples { any_rough_plan, any_site, rect }
+
+fn Pool.spaces(self) -> Set<Rect> { Set.of(@batches.flat_map(batch => copy batch.spaces)) }
+
+test "taking a rectangle leaves a space on each side of it, past the gap" {
+  var pool = Pool(Grid.all_clear(rect(0, 0, 10, 9)), Query {})
+  pool.remove(rect(3, 2, 5, 4), 1)
+  expect pool.spaces()
+    == Set.of([rect(0, 0, 2, 9), rect(6, 0, 10, 9), rect(0, 0, 10, 1), rect(0, 5, 10, 9)])
+  expect pool.best()?.rect == rect(0, 5, 10, 9)
+
+  pool.remove(rect(0, 5, 10, 9), 20_000)
+  expect pool.best() is none
+}
+
+test "a space that's too small for the query is dropped" {
+  var pool =
+    Pool(Grid.all_clear(rect(0, 0, 7, 3)), Query { size: Dimensions { width: 3, height: 2 } })
+  pool.remove(rect(0, 0, 3, 2), 0)
+  expect pool.spaces() == Set.of([rect(3, 0, 7, 3)])
+}
+
+test "a row with more spaces than a batch holds loses none" {
+  count = 2 * batch_size + 1
+  var grid = Grid.all_clear(rect(0, 0, 2 * count, 1))
+  for index in 0..count { grid.block(0, 2 * index + 1, 2 * index + 2) }
+
+  var pool = Pool(grid, Query {})
+  for index in 0..count {
+    cell = rect(2 * index, 0, 2 * index + 1, 1)
+    expect pool.best() == Placement { rect: cell, space: cell }
+    pool.remove(cell, 1)
+  }
+
+  expect pool.best() is none
+}
+
+type Gap = Int where 0 <= it <= 2
+
+// Keeping parts that could grow would change no answer, but would make long layouts slow.
+test "whatever is taken, the spaces are just the model's" (dents: u8, gap: Gap) {
+  site = any_site()
+  plan = any_rough_plan(site, dents)
+  var pool = Pool(Grid.of(plan), Query {}), free = exact_model.clear_rects(plan, site)
+  for _ in 0..6 {
+    expected = model.placements(free, Query {})
+    expect pool.spaces() == Set.of(expected.map(placement => placement.space))
+    expect pool.best() == expected.first()
+
+    (x, y) = (site.left + Sim.below(site.width()), site.bottom + Sim.below(site.height()))
+    taken = rect(x, y, x + 1 + Sim.below(4), y + 1 + Sim.below(4))
+    pool.remove(taken, gap)
+    free.retain(other => model.are_apart(other, taken, gap))
+  }
+}
