@@ -140,3 +140,21 @@ pub fn are_apart(a: Rect, b: Rect, gap: Int) -> Bool {
   up = max(a.bottom, b.bottom) - min(a.top, b.top)
   across >= gap or up >= gap
 }
+
+// Given every clear rectangle, takes the best again and again, and strikes out all that are too
+// near.
+pub fn layout(take clear: List<Rect>, take query: Query, gap: Int, count: Int) -> List<Placement> {
+  clear.sort_with(is_better)
+  var found = List<Placement>()
+  while found.size < count {
+    rect = clear.first_where(it => qualifies(it, query)) else break
+
+    // The best rectangle around it can't grow, or there would be a better one.
+    space = clear.first_where(it => holds(it, rect)) else panic("a rectangle holds itself")
+    found.push(Placement { rect, space })
+    clear.retain(it => are_apart(it, rect, gap))
+    query.include = none
+  }
+
+  found
+}
