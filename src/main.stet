@@ -3,6 +3,8 @@ import cli
 import io
 import system
 import ./geometry { Distance, Point }
+import ./layout { Spacing }
+import ./plan { Plan }
 import ./plan_file
 import ./query { Dimensions, Query, Ratio }
 import ./report
@@ -23,6 +25,7 @@ data Options {
   min: Dimensions?,   // only list rectangles that are at least this wide and high
   size: Dimensions?,  // only list rectangles of exactly this width and height
   margin: Distance?,  // keep this far from the boundary, obstacles and points (0 by default)
+  apart: Distance?,   // make a layout, whose results are all at least this far from each other
 }
   where size is none or ratio is none, "--size can't be used with --ratio",
     size is none or min is none, "--size can't be used with --min"
@@ -34,7 +37,8 @@ Options is cli.Cli {
   ratio as "--ratio W:H",
   min as "--min WxH",
   size as "--size WxH",
-  margin as "--margin M"
+  margin as "--margin M",
+  apart as "--apart GAP"
 }
 
 const nothing_fits: u8 = 1
@@ -56,6 +60,39 @@ fn print_help(lines: [LogLine]) -> u8 {
   }
 
   0
+}
+
+// Returns false, and prints nothing, if nothing fits.
+fn print_list(plan: Plan, query: Query, count: Count) -> Bool {
+  found = report.solve(plan, query, count)
+  if found.is_empty() { return false }
+
+  io.with_stdout(print => {
+    var survey = Survey(plan)
+    for index, placement in found {
+      print(report.describe(edit survey, index + 1, placement, Spacing { margin: query.margin }))
+    }
+  })
+
+  true
+}
+
+// Returns false, and prints nothing, if nothing fits.
+fn print_layout(plan: Plan, query: Query, gap: Distance, count: Count) -> Bool {
+  found = report.lay_out(plan, query, gap, count)
+  if found.placements.is_empty() { return false }
+
+  io.with_stdout(print => {
+    var survey = Survey(plan)
+    for index, placement in found.placements {
+      spacing = Spacing { margin: query.margin, gap, earlier: found.placements[..index] }
+      print(report.describe(edit survey, index + 1, placement, spacing))
+    }
+
+    print(report.describe_total(found))
+  })
+
+  true
 }
 
 fn main() -> u8 {
@@ -94,19 +131,16 @@ fn main() -> u8 {
     margin: options.margin else 0,
   }
 
-  found = report.solve(plan, query, options.top)
-  if found.is_empty() {
-    return complain(nothing_fits, report.describe_nothing(query, options.margin is not none))
-  }
-
-  io.with_stdout(print => {
-    var survey = Survey(plan)
-    for index, placement in found {
-      print(report.describe(edit survey, index + 1, placement, query.margin))
+  has_results = {
+    if options.apart is some(gap) {
+      print_layout(plan, query, gap, options.top)
+    } else {
+      print_list(plan, query, options.top)
     }
-  }) catch e {
+  } catch e {
     return complain_of_lost_output(e)
   }
 
-  0
+  if has_results { return 0 }
+  complain(nothing_fits, report.describe_nothing(query, options.margin is not none))
 }

@@ -120,7 +120,7 @@ test "--help prints the usage" with scenarios {
     result = run_command("--help")
     expect (result.exit_code, result.stderr) == (0, "")
     expect result.stdout.starts_with("usage: freerect [options] [PLAN]\nLists the biggest")
-    expect result.stdout.ends_with("points (0 by default)\n  -h, --help\n")
+    expect result.stdout.ends_with("from each other\n  -h, --help\n")
   })
 }
 
@@ -132,6 +132,7 @@ test "an option that's given twice is refused" with scenarios {
     ("--min", "1x1", "1x1"),
     ("--size", "1x1", "2x2"),
     ("--margin", "0", "0"),
+    ("--apart", "1", "2"),
   )
   with_tool(() => {
     expect run_command("room {option} {first} {option} {second}")
@@ -226,6 +227,7 @@ test "if nothing fits, the message has the margin that was given" with scenarios
     ("--margin 5", "rectangle fits with a margin of 5"),
     ("--margin 20000", "rectangle fits with a margin of 20000"),
     ("--margin 2 --include 1,5", "rectangle includes 1,5 with a margin of 2"),
+    ("--margin 2 --include 1,5 --apart 0", "rectangle includes 1,5 with a margin of 2"),
     ("--margin 1 --size 9x2", "9 x 2 rectangle fits with a margin of 1"),
     ("--margin 0 --min 11x1", "rectangle of at least 11 x 1 fits with a margin of 0"),
   )
@@ -235,7 +237,7 @@ test "if nothing fits, the message has the margin that was given" with scenarios
 }
 
 test "a distance is a whole number from 0 to 20,000" with scenarios {
-  option = "--margin"
+  option = each("--margin", "--apart")
   with_tool(() => {
     for value in ["-1", "20001"] {
       expect run_command("room {option} {value}")
@@ -249,6 +251,119 @@ test "a distance is a whole number from 0 to 20,000" with scenarios {
 
     expect run_command("room {option} 18446744073709551617")
       == refused(2, "{option} is out of range (see --help)")
+  })
+}
+
+test "--apart makes a layout, whose earlier results stop later ones" with scenarios {
+  plan = """
+    # A hall with slanted side walls, in metres.
+    boundary 0,0 40,0 46,24 6,24
+    obstacle pillar: 12,10 14,10 14,12 12,12
+    obstacle stairs: 34,24 46,24 44,16.5
+    point floor drain: 30.5,4.5
+    """
+
+  expected = printed("""
+    1. 16 x 24, area 384, from 14,0 to 30,24
+       left:   pillar (line 3)
+       right:  floor drain (line 5)
+       bottom: boundary (line 2)
+       top:    boundary (line 2)
+    2. 8 x 19, area 152, from 32,0 to 40,19
+       left:   result 1
+       right:  boundary (line 2), stairs (line 4)
+       bottom: boundary (line 2)
+       top:    stairs (line 4)
+    3. 6 x 24, area 144, from 6,0 to 12,24
+       left:   boundary (line 2)
+       right:  pillar (line 3), result 1
+       bottom: boundary (line 2)
+       top:    boundary (line 2)
+    Placed 3, total area 680. More would fit.
+    """)
+
+  with_tool(() => {
+    expect run_command("--apart 2 --top 3", input: plan) == expected
+  })
+}
+
+test "a layout keeps its margin from the shapes, and ends when no more fit" with scenarios {
+  plan = """
+    boundary roof: 0,0 14,0 14,6 0,6
+    point vent: 5.5,2.5
+    """
+
+  expected = printed("""
+    1. 3 x 4, area 12, from 1,1 to 4,5
+       left:   roof (line 1)
+       right:  vent (line 2)
+       bottom: roof (line 1)
+       top:    roof (line 1)
+    2. 3 x 4, area 12, from 7,1 to 10,5
+       in the space 6 x 4, area 24, from 7,1 to 13,5
+       left:   vent (line 2)
+       right:  roof (line 1)
+       bottom: roof (line 1)
+       top:    roof (line 1)
+    Placed 2, total area 24. No more would fit.
+    """)
+
+  with_tool(() => {
+    expect run_command("--size 3x4 --apart 1 --margin 1 --top 9", input: plan) == expected
+  })
+}
+
+test "a sliver that --min leaves out doesn't count as more that would fit" with scenarios {
+  plan = """
+    boundary 0,0 20,0 20,2 4,2 4,8 0,8
+    obstacle post: 0,4 1,4 1,5 0,5
+    """
+
+  expected = printed("""
+    1. 3 x 8, area 24, from 1,0 to 4,8
+       left:   post (line 2)
+       right:  boundary (line 1)
+       bottom: boundary (line 1)
+       top:    boundary (line 1)
+    Placed 1, total area 24. No more would fit.
+    """)
+
+  with_tool(() => {
+    expect run_command("--apart 0 --min 3x3 --top 2", input: plan) == expected
+  })
+}
+
+test "--include binds only a layout's first result" with scenarios {
+  plan = """
+    boundary 0,0 12,0 12,3 6,3 6,6 0,6
+    """
+
+  expected = printed("""
+    1. 3 x 3, area 9, from 8,0 to 11,3
+       in the space 12 x 3, area 36, from 0,0 to 12,3
+       left:   boundary (line 1)
+       right:  boundary (line 1)
+       bottom: boundary (line 1)
+       top:    boundary (line 1)
+    2. 6 x 6, area 36, from 0,0 to 6,6
+       left:   boundary (line 1)
+       right:  boundary (line 1)
+       bottom: boundary (line 1)
+       top:    boundary (line 1)
+    Placed 2, total area 45. No more would fit.
+    """)
+
+  with_tool(() => {
+    expect run_command("--apart 1 --ratio 1:1 --include 11,1 --top 2", input: plan) == expected
+  })
+}
+
+test "a layout has five results by default, and never more than fit" with scenarios {
+  with_tool(() => {
+    expect run_command("--size 5x2 --apart 0", input: square_room).stdout
+      .ends_with("\nPlaced 5, total area 50. More would fit.\n")
+    expect run_command("--size 5x2 --apart 0 -n {Int.max_value()}", input: square_room).stdout
+      .ends_with("\nPlaced 10, total area 100. No more would fit.\n")
   })
 }
 

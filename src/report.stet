@@ -1,6 +1,7 @@
 // Answers the user's question: where the best rectangles are, and what stops each side.
 import ./geometry { Distance, Rect, Side }
 import ./grid { Grid }
+import ./layout { Layout, Spacing, place_all }
 import ./plan { Plan }
 import ./query { Query }
 import ./search { Count, Placement, accounts_for, best_placements, is_ranked }
@@ -38,16 +39,26 @@ pub fn solve(plan: Plan, query: Query, count: Count) -> List<Placement> {
   }
 
   found = best_placements(Grid.of(plan), query, count)
+  check_against_shapes(plan, query.margin, found)
+  found
+}
+
+pub fn lay_out(plan: Plan, query: Query, gap: Distance, count: Count) -> Layout {
+  layout = place_all(Grid.of(plan), query, gap, count)
+  check_against_shapes(plan, query.margin, layout.placements)
+  layout
+}
+
+fn check_against_shapes(plan: Plan, margin: Distance, found: [Placement]) {
+  // So no claim rests on this check, which only backs up the proof.
+  proved require every placement in found { plan.has_room_around(placement.space, margin) }
+
   var survey = Survey(plan)
   for placement in found {
-    outer = placement.space.padded(query.margin)
-
-    // So none of the claims rests on the check below, which only backs up the proof.
-    prove plan.has_room_for(outer)
-    if not survey.is_clear(outer) { panic("the cells disagree with the plan's shapes") }
+    if not survey.is_clear(placement.space.padded(margin)) {
+      panic("the cells disagree with the plan's shapes")
+    }
   }
-
-  found
 }
 
 fn rect_text(rect: Rect) -> Text {
@@ -55,13 +66,16 @@ fn rect_text(rect: Rect) -> Text {
   "{size}, from {rect.left},{rect.bottom} to {rect.right},{rect.top}"
 }
 
-fn stops_text(edit survey: Survey, space: Rect, side: Side) -> Text {
-  proved require survey.plan.has_space(space)
+fn stops_text(edit survey: Survey, space: Rect, side: Side, spacing: Spacing) -> Text {
+  proved require survey.plan.has_space_around(space, spacing.margin)
   claim survey.plan == old survey.plan
 
-  stops = survey.stops(space, side)
-  if stops.is_empty() { panic("a space could grow") }
-  stops.map(stop => "{stop.name} (line {stop.line})").join(", ")
+  shapes = survey.stops(space.padded(spacing.margin), side)
+  results = spacing.results_stopping(space, side)
+  if shapes.is_empty() and results.is_empty() { panic("a space could grow") }
+  names = shapes.map(stop => "{stop.name} (line {stop.line})")
+    + results.map(index => "result {index + 1}")
+  names.join(", ")
 }
 
 // One entry of the list. Positions start at 1.
@@ -69,9 +83,9 @@ pub fn describe(
   edit survey: Survey,
   position: Int,
   placement: Placement,
-  margin: Distance,
+  spacing: Spacing,
 ) -> Text {
-  proved require survey.plan.has_space_around(placement.space, margin)
+  proved require survey.plan.has_space_around(placement.space, spacing.margin)
   claim survey.plan == old survey.plan
 
   Placement { rect, space } = placement
@@ -79,10 +93,17 @@ pub fn describe(
   if rect != space { text.add("   in the space {rect_text(space)}\n") }
   for side in Side.all {
     label = "{side.name}:"
-    text.add("   {label.pad_end(8)}{stops_text(edit survey, space.padded(margin), side)}\n")
+    text.add("   {label.pad_end(8)}{stops_text(edit survey, space, side, spacing)}\n")
   }
 
   text
+}
+
+// The last line of a layout.
+pub fn describe_total(layout: Layout) -> Text {
+  area = layout.placements.sum(placement => placement.rect.area())
+  more = if layout.has_room_for_more { "More" } else { "No more" }
+  "Placed {layout.placements.size}, total area {area}. {more} would fit.\n"
 }
 
 // A margin of 0 is the default, so it's only mentioned if it was given.
