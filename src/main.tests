@@ -437,10 +437,12 @@ fn expected_rect(rect: Rect) -> Text {
   "{right - left} x {top - bottom}, area {model.area(rect)}, from {left},{bottom} to {right},{top}"
 }
 
+// It's a layout if there's a gap.
 fn expected_list(
   plan: Plan,
   placements: [Placement],
   margin: Int,
+  gap: Int?,
   blocks: fn(Shape, Rect) -> Bool,
 ) -> Text {
   var text = ""
@@ -450,8 +452,14 @@ fn expected_list(
     for side in Side.all {
       grown = model.grown(found.space, side)
       stops = plan.features.filter(feature => blocks(feature.shape, model.moved_out(grown, margin)))
-      text.add("   {side.name}:".pad_end(11))
-      text.add(stops.map(stop => "{stop.name} (line {stop.line})").join(", ") + "\n")
+      var names = stops.map(stop => "{stop.name} (line {stop.line})")
+      for number in 1..=index {
+        if gap is some(least) and not model.are_apart(grown, placements[number - 1].rect, least) {
+          names.push("result {number}")
+        }
+      }
+
+      text.add("   {side.name}:".pad_end(11) + names.join(", ") + "\n")
     }
   }
 
@@ -473,7 +481,8 @@ test "the whole output is the model's" (extra_corners: u8, has_point: Bool, has_
     arguments += " --ratio 4:2"
   }
 
-  expected = expected_list(plan, model.placements(model.clear_rects(plan), query), 0, model.blocks)
+  expected =
+    expected_list(plan, model.placements(model.clear_rects(plan), query), 0, none, model.blocks)
   with_tool(() => {
     result = run_command(arguments, input: plan_text(plan))
     expect result.stdout == expected
@@ -523,8 +532,47 @@ test "the whole output is the exact model's, on rough plans" (
       placements = model.placements(model.keeping_margin(clear, query.margin), query)
       result = run_command("--top {top} {options}", input: plan_text(plan))
       expect result.stdout
-        == expected_list(plan, placements.first_items(top), query.margin, exact_model.blocks)
+        == expected_list(plan, placements.first_items(top), query.margin, none, exact_model.blocks)
       expect result.exit_code == if placements.is_empty() { 1 } else { 0 }
+    }
+  })
+}
+
+type Small = Int where 0 <= it <= 2
+
+test "a whole layout is the exact model's, on rough plans" (
+  dents: u8,
+  top: Top,
+  gap: Small,
+  margin: Small,
+  parts: (Part, Part),
+) with scenarios {
+  site = any_site()
+  plan = any_rough_plan(site, dents)
+  clear = model.keeping_margin(exact_model.clear_rects(plan, site), margin)
+  (point, (width, height)) = (any_point_in(site), parts)
+  size = Dimensions { width, height }
+  with_tool(() => {
+    for (options, query) in [
+      ("", Query {}),
+      ("--size {width}x{height}", Query { size }),
+      ("--min {width}x{height} --include {point}", Query { min_size: size, include: point }),
+      ("--ratio {width}:{height}", Query { ratio: Ratio(width, height) }),
+    ] {
+      with_one_more = model.layout(clear, query, gap, top + 1)
+      placements = with_one_more.first_items(top)
+      result =
+        run_command("--top {top} --apart {gap} --margin {margin} {options}", input: plan_text(plan))
+      if placements.is_empty() {
+        expect (result.exit_code, result.stdout) == (1, "")
+        continue
+      }
+
+      list = expected_list(plan, placements, margin, gap, exact_model.blocks)
+      area = placements.sum(found => model.area(found.rect))
+      more = if with_one_more.size > top { "More" } else { "No more" }
+      expect result
+        == printed("{list}Placed {placements.size}, total area {area}. {more} would fit.")
     }
   })
 }
