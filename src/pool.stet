@@ -86,19 +86,27 @@ fn outermost(take parts: List<Rect>, side: Side) -> List<Rect> {
   kept
 }
 
+// Takes out the spaces that touch a zone, and returns them.
+fn Pool.take_touching(edit self, zone: Rect) -> List<Rect> {
+  var touching = List<Rect>(), batches = replace(edit @batches, [])
+  for batch in take batches {
+    if batch.touches(zone) {
+      touching.extend(batch.spaces.filter(space => space.touches(zone)))
+      @add(batch.spaces.filter(space => not space.touches(zone)))
+    } else {
+      @batches.push(batch)
+    }
+  }
+
+  touching
+}
+
 // Takes out a rectangle, and all that's less than `gap` from it.
 pub fn Pool.remove(edit self, taken: Rect, gap: Distance) {
   zone = taken.padded(gap)
-  var near = List<Rect>()
-  for batch in @batches {
-    if batch.touches(zone) { near.extend(batch.spaces) }
-  }
-
-  @batches.retain(batch => not batch.touches(zone))
-  @add(near.filter(space => not space.touches(zone)))
 
   // A space that only touches the zone isn't cut, but may hold a part of one that is.
-  near.retain(space => space.touches(zone))
+  near = @take_touching(zone)
   for side in Side.all {
     @add(outermost(near.filter_map(space => part_beyond(space, zone, side)), side))
   }
