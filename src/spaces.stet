@@ -43,7 +43,8 @@ pub fn Sweep.advance(edit self, grid: Grid, margin: Distance) -> List<Rect> {
 
   raise(edit @heights, grid.rows[@rows_done])
   @rows_done += 1
-  spaces_under(grid, @rows_done, @heights).filter_map(space => space.inset(margin))
+  spaces = spaces_under(grid, @rows_done, @heights)
+  if margin == 0 { spaces } else { spaces.filter_map(space => space.inset(margin)) }
 }
 
 fn raise(edit heights: [Size], row: [Bool]) {
