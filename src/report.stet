@@ -1,6 +1,6 @@
 // Answers the user's question: where the best rectangles are, and what stops each side.
 import ./geometry { Distance, Rect, Side }
-import ./grid { Grid }
+import ./grid { Grid, margins_agree }
 import ./layout { Layout, Spacing, place_all }
 import ./plan { Plan }
 import ./query { Query }
@@ -38,7 +38,9 @@ pub fn solve(plan: Plan, query: Query, count: Count) -> List<Placement> {
     }
   }
 
-  found = best_placements(Grid.of(plan), query, count)
+  grid = Grid.of(plan)
+  proof margins_agree(grid, plan, query.margin)
+  found = best_placements(grid, query, count)
   check_against_shapes(plan, query.margin, found)
   found
 }

@@ -39,6 +39,8 @@ pub fn Sweep.advance(edit self, grid: Grid, margin: Distance) -> List<Rect> {
     if grid.is_space_around(rect, margin) and rect.top + margin == grid.frame.bottom + @rows_done {
       result.has(rect)
     }
+  } by {
+    if grid.is_space_around(rect, margin) { prove grid.is_space(grid.outer_of(rect, margin)) }
   }
 
   raise(edit @heights, grid.rows[@rows_done])

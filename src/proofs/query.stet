@@ -63,6 +63,8 @@ proof fn scale_is_largest(ratio: Ratio, space: Rect, scale: Int) {
     (width, height) = (other.right - other.left, other.top - other.bottom)
     if space.holds(other) and width * ratio.height == height * ratio.width {
       scale > 0
+        and width <= scale * ratio.width
+        and height <= scale * ratio.height
         and (other.cell_count() < (scale * ratio.width) * (scale * ratio.height)
           or (width == scale * ratio.width and height == scale * ratio.height))
     }
