@@ -117,6 +117,14 @@ pub spec fn Rect.pads_to(self, outer: Rect, distance: Int) -> Bool {
     and outer.top == @top + distance
 }
 
+// Whether they're at least `gap` apart from left to right, or from bottom to top.
+pub spec fn Rect.is_apart_from(self, other: Rect, gap: Int) -> Bool {
+  @right + gap <= other.left
+    or other.right + gap <= @left
+    or @top + gap <= other.bottom
+    or other.top + gap <= @bottom
+}
+
 pub spec fn Rect.holds(self, inner: Rect) -> Bool {
   @left <= inner.left and inner.right <= @right and @bottom <= inner.bottom and inner.top <= @top
 }

@@ -2,10 +2,12 @@
 //
 // Sweeping the grid again for each result would be far too slow. So the spaces are found once, and
 // those that a result cuts into are replaced by their parts on each side of it.
+part proofs/pool
+
 import ./geometry { Distance, Rect, Side }
 import ./grid { Grid }
 import ./query { Query }
-import ./search { Placement, placements_in }
+import ./search { Placement, placements_in, space_around }
 import ./spaces { Sweep }
 
 // A long slanted plan has millions of spaces. They're kept in batches of neighbors, so that a
@@ -16,11 +18,41 @@ data Batch { spaces: List<Rect>, bounds: Rect, best: Placement }
 
 // It leaves out the spaces that have no room for a rectangle that the query allows.
 pub type Pool { pub readonly query: Query, batches: List<Batch> }
+  claim every batch in @batches { batch.is_right(@query) }
+
+// Whether the rectangle is in one of the spaces.
+pub spec fn Pool.covers(self, rect: Rect) -> Bool {
+  any space: Rect { is_among(@batches, space) and space.holds(rect) }
+}
+
+// Whether the space gives nothing better than this placement.
+pub spec fn is_unbeaten_in(placement: Placement, query: Query, space: Rect) -> Bool {
+  every rival: Rect {
+    if space.holds(rival) and query.allows(rival) {
+      placement.rect.beats(rival) or (placement.rect == rival and not space.beats(placement.space))
+    }
+  }
+}
 
 fn Batch.of(placements: [Placement]) -> Batch {
+  claim every space: Rect {
+    result.spaces.has(space) == any placement in placements { placement.space == space }
+  }
+
+  claim every query: Query {
+    if every placement in placements { query.is_best_in(placement.space, placement.rect) } {
+      result.is_right(query)
+    }
+  }
+
   best = placements.min_by(placement => placement.rank()) else panic("a batch isn't empty")
   var bounds = best.space
-  for placement in placements { bounds = bounds.box_with(placement.space) }
+  for index, placement in placements {
+    invariant every done in placements[..index] { bounds.holds(done.space) }
+
+    bounds = bounds.box_with(placement.space)
+  }
+
   Batch { spaces: placements.map(placement => placement.space), bounds, best }
 }
 
@@ -29,21 +61,95 @@ fn Batch.touches(self, zone: Rect) -> Bool {
 }
 
 fn Pool.add(edit self, spaces: [Rect]) {
+  claim @query == old @query
+  claim every space: Rect {
+    is_among(@batches, space)
+      == (is_among(old @batches, space) or (spaces.has(space) and @query.fits_in(space)))
+  }
+
   placements = placements_in(spaces, @query)
-  for neighbors in placements.chunks(batch_size) { @batches.push(Batch.of(neighbors)) }
+  var start = 0
+  while start < placements.size {
+    invariant 0 <= start <= placements.size and @query == old @query
+    invariant every batch in @batches { batch.is_right(@query) }
+    invariant every space: Rect {
+      is_among(@batches, space)
+        == (is_among(old @batches, space)
+          or any done in placements[..start] { done.space == space })
+    }
+
+    end = min(start + batch_size, placements.size)
+    batch = Batch.of(placements[start..end])
+    proof one_more_batch(@batches, batch)
+    @batches.push(batch)
+    start = end
+  }
 }
 
 pub fn Pool.new(grid: Grid, query: Query) -> Pool {
+  claim result.query == query
+  claim every rect: Rect {
+    if query.fits_in(rect) {
+      result.covers(rect) == grid.is_clear_around(rect, query.margin)
+    }
+  } by {
+    spaces_cover(result, grid, rect)
+  }
+
   var pool = Pool { query, batches: [] }, sweep = Sweep(grid)
-  while sweep.rows_done < grid.rows.size { pool.add(sweep.advance(grid, query.margin)) }
+  while sweep.rows_done < grid.rows.size {
+    invariant pool.query == query and sweep.is_on(grid)
+    invariant every space: Rect {
+      if is_among(pool.batches, space) { grid.is_space_around(space, query.margin) }
+    }
+
+    invariant every space: Rect {
+      if grid.is_space_around(space, query.margin)
+          and query.fits_in(space)
+          and space.top + query.margin <= grid.frame.bottom + sweep.rows_done {
+        is_among(pool.batches, space)
+      }
+    }
+
+    pool.add(sweep.advance(grid, query.margin))
+  }
+
   pool
 }
 
 // The best rectangle that's left, in the best of the spaces that give it.
-pub fn Pool.best(self) -> Placement? { @batches.min_by(batch => batch.best.rank())?.best }
+pub fn Pool.best(self) -> Placement? {
+  claim if result is some(best) {
+    @covers(best.space) and @query.is_best_in(best.space, best.rect)
+  }
+
+  claim every space: Rect {
+    if @covers(space) and @query.fits_in(space) {
+      result is some(best) and is_unbeaten_in(best, @query, space)
+    }
+  } by {
+    larger_beats(space)
+  }
+
+  @batches.min_by(batch => batch.best.rank())?.best
+}
 
 // What's left of a space past one side of a zone. One that the zone doesn't cut into stays whole.
 fn part_beyond(space: Rect, zone: Rect, side: Side) -> Rect? {
+  claim if result is some(part) {
+    space.holds(part)
+      and is_beyond(part, zone, side)
+      and (space.overlaps(zone) or is_beyond(space, zone, side))
+  }
+
+  claim every rect: Rect {
+    if space.holds(rect)
+        and is_beyond(rect, zone, side)
+        and (space.overlaps(zone) or is_beyond(space, zone, side)) {
+      result is some(part) and part.holds(rect)
+    }
+  }
+
   part = try match side {
     :left => if space.left < zone.left {
       Rect { ..space, right: min(space.right, zone.left) }
@@ -73,13 +179,23 @@ fn part_beyond(space: Rect, zone: Rect, side: Side) -> Rect? {
 // Leaves out each of the parts along one side of a zone that's inside another. Such a part can't
 // grow toward the zone or away from it, so in this order it follows one that holds it.
 fn outermost(take parts: List<Rect>, side: Side) -> List<Rect> {
+  claim every part in result { (old parts).has(part) }
+  claim every part in old parts {
+    any outer in result { outer.holds(part) }
+  }
+
   match side {
     :left | :right => parts.sort_by(part => (part.left, part.right, part.bottom, -part.top))
     :bottom | :top => parts.sort_by(part => (part.bottom, part.top, part.left, -part.right))
   }
 
   var kept = List<Rect>()
-  for part in parts {
+  for index, part in parts {
+    invariant every outer in kept { parts.has(outer) }
+    invariant every done in parts[..index] {
+      any outer in kept { outer.holds(done) }
+    }
+
     if not (kept.last() is some(last) and last.contains(part)) { kept.push(part) }
   }
 
@@ -88,8 +204,30 @@ fn outermost(take parts: List<Rect>, side: Side) -> List<Rect> {
 
 // Takes out the spaces that touch a zone, and returns them.
 fn Pool.take_touching(edit self, zone: Rect) -> List<Rect> {
+  claim @query == old @query
+  claim every space: Rect {
+    is_among(@batches, space) == (is_among(old @batches, space) and not space.touches(zone))
+  }
+
+  claim every space: Rect {
+    result.has(space) == (is_among(old @batches, space) and space.touches(zone))
+  }
+
   var touching = List<Rect>(), batches = replace(edit @batches, [])
-  for batch in take batches {
+  for index, batch in take batches {
+    invariant @query == old @query and every kept in @batches { kept.is_right(@query) }
+    invariant every space: Rect {
+      is_among(@batches, space)
+        == (is_among((old @batches)[..index], space) and not space.touches(zone))
+    }
+
+    invariant every space: Rect {
+      touching.has(space) == (is_among((old @batches)[..index], space) and space.touches(zone))
+    }
+
+    proof one_more_batch(@batches, batch)
+    proof one_more_batch((old @batches)[..index], batch)
+    prove (old @batches)[..index + 1] == (old @batches)[..index] + [batch]
     if batch.touches(zone) {
       touching.extend(batch.spaces.filter(space => space.touches(zone)))
       @add(batch.spaces.filter(space => not space.touches(zone)))
@@ -101,13 +239,33 @@ fn Pool.take_touching(edit self, zone: Rect) -> List<Rect> {
   touching
 }
 
+// Puts back what's left of some spaces past one side of a zone.
+fn Pool.add_parts(edit self, spaces: [Rect], zone: Rect, side: Side) {
+  claim @query == old @query
+  claim every rect: Rect {
+    if @query.fits_in(rect) {
+      @covers(rect) == ((old self).covers(rect) or is_left_over(spaces, zone, side, rect))
+    }
+  }
+
+  @add(outermost(spaces.filter_map(space => part_beyond(space, zone, side)), side))
+}
+
 // Takes out a rectangle, and all that's less than `gap` from it.
 pub fn Pool.remove(edit self, taken: Rect, gap: Distance) {
+  claim @query == old @query
+  claim every rect: Rect {
+    if @query.fits_in(rect) {
+      @covers(rect) == ((old self).covers(rect) and rect.is_apart_from(taken, gap))
+    }
+  }
+
   zone = taken.padded(gap)
 
   // A space that only touches the zone isn't cut, but may hold a part of one that is.
   near = @take_touching(zone)
-  for side in Side.all {
-    @add(outermost(near.filter_map(space => part_beyond(space, zone, side)), side))
-  }
+  @add_parts(near, zone, :left)
+  @add_parts(near, zone, :right)
+  @add_parts(near, zone, :bottom)
+  @add_parts(near, zone, :top)
 }

@@ -70,6 +70,10 @@ pub spec fn Query.allows(self, rect: Rect) -> Bool {
     and (@size is not some(exact) or (width == exact.width and height == exact.height))
 }
 
+pub spec fn Query.fits_in(self, space: Rect) -> Bool {
+  any rect: Rect { space.holds(rect) and @allows(rect) }
+}
+
 // Whether `rect` is in the space and meets the conditions, and beats any other that does.
 pub spec fn Query.is_best_in(self, space: Rect, rect: Rect) -> Bool {
   space.holds(rect) and @allows(rect) and every other: Rect {

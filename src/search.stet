@@ -58,6 +58,11 @@ pub fn placements_in(spaces: [Rect], query: Query) -> List<Placement> {
   }
 
   claim every space in spaces { is_listed(result, query, space) }
+  claim every space in spaces {
+    if query.fits_in(space) {
+      any placement in result { placement.space == space }
+    }
+  }
 
   var placements = List<Placement>()
   for space in spaces {

@@ -81,7 +81,7 @@ spec fn is_handled(list: [Placement], query: Query, count: Int, space: Rect) -> 
 }
 
 // Any clear rectangle grows into a space.
-spec fn space_around(grid: Grid, margin: Int, rect: Rect) -> Rect {
+pub spec fn space_around(grid: Grid, margin: Int, rect: Rect) -> Rect {
   require margin >= 0, grid.is_clear_around(rect, margin)
   decreases (rect.left - grid.frame.left)
     + (rect.bottom - grid.frame.bottom)
