@@ -1,7 +1,10 @@
 // Places rectangles one at a time, each the best that's left.
+part proofs/layout
+
 import ./geometry { Distance, Rect, Side }
-import ./grid { Grid }
-import ./pool { Pool }
+import ./grid { Grid, margins_agree }
+import ./plan { Plan }
+import ./pool { Pool, is_unbeaten_in, larger_beats }
 import ./query { Query }
 import ./search { Count, Placement, best_placements }
 
@@ -12,15 +15,73 @@ pub data Layout { placements: List<Placement>, has_room_for_more: Bool }
 // its layout. A plain list has none of those.
 pub data Spacing { margin: Distance, gap: Distance = 0, earlier: [Placement] = [] }
 
-pub fn place_all(grid: Grid, query: Query, gap: Distance, count: Count) -> Layout {
+pub spec fn Spacing.keeps_gap(self, rect: Rect) -> Bool {
+  every placement in @earlier { rect.is_apart_from(placement.rect, @gap) }
+}
+
+pub spec fn Spacing.is_free(self, plan: Plan, rect: Rect) -> Bool {
+  plan.has_room_around(rect, @margin) and @keeps_gap(rect)
+}
+
+// Whether the rectangle is free, and no larger one around it is.
+pub spec fn Spacing.has_space(self, plan: Plan, rect: Rect) -> Bool {
+  @is_free(plan, rect) and every larger: Rect {
+    if larger.holds(rect) and larger != rect { not @is_free(plan, larger) }
+  }
+}
+
+// Whether the rectangle could be the next result. Only the first has to include the point.
+pub spec fn Spacing.admits(self, plan: Plan, query: Query, rect: Rect) -> Bool {
+  @is_free(plan, rect)
+    and if @earlier.size == 0 { query.allows(rect) } else { query.allows_size(rect) }
+}
+
+// Whether it's the best rectangle that could be next, with a space that holds it.
+pub spec fn Spacing.has_next(self, plan: Plan, query: Query, next: Placement) -> Bool {
+  @admits(plan, query, next.rect)
+    and @has_space(plan, next.space)
+    and next.space.holds(next.rect)
+    and every rival: Rect {
+      if @admits(plan, query, rival) { rival == next.rect or next.rect.beats(rival) }
+    }
+}
+
+pub spec fn spacing_after(earlier: [Placement], query: Query, gap: Distance) -> Spacing {
+  Spacing { margin: query.margin, gap, earlier }
+}
+
+pub fn place_all(plan: Plan, query: Query, gap: Distance, count: Count) -> Layout {
+  claim every index, placement in result.placements {
+    spacing_after(result.placements[..index], query, gap).has_next(plan, query, placement)
+  }
+
+  claim result.has_room_for_more == any rect: Rect {
+    spacing_after(result.placements, query, gap).admits(plan, query, rect)
+  }
+
+  claim result.placements.size == count
+    or (result.placements.size < count and not result.has_room_for_more)
+
+  grid = Grid.of(plan)
+  proof margins_agree(grid, plan, query.margin)
   var placements = List<Placement>(), next = best_placements(grid, query, 1).first()
 
   // Only the first result has to include the point.
   var pool = Pool(grid, Query { ..query, include: none })
   while placements.size < count and next is some(placement) {
+    invariant placements.size <= count and pool.query == Query { ..query, include: none }
+    invariant is_pool_for(pool, plan, spacing_after(placements, query, gap))
+    invariant comes_next(next, plan, query, spacing_after(placements, query, gap))
+    invariant every index, done in placements {
+      spacing_after(placements[..index], query, gap).has_next(plan, query, done)
+    }
+
+    spec before = placements
     placements.push(placement)
     pool.remove(placement.rect, gap)
+    proof one_more_result(plan, query, gap, before, placement)
     next = pool.best()
+    proof best_comes_next(next, pool, plan, query, spacing_after(placements, query, gap))
   }
 
   Layout { placements, has_room_for_more: next is not none }
@@ -29,6 +90,14 @@ pub fn place_all(grid: Grid, query: Query, gap: Distance, count: Count) -> Layou
 // The indexes of the earlier results that one side of a space would come too close to, if it moved
 // out by a step.
 pub fn Spacing.results_stopping(self, space: Rect, side: Side) -> List<Int> {
+  proved require @keeps_gap(space)
+  claim every grown: Rect {
+    if space.grows_into(grown, side) {
+      result == range_list(0, @earlier.size)
+        .filter(index => not grown.is_apart_from(@earlier[index].rect, @gap))
+    }
+  }
+
   reach = space.strip_beyond(side).padded(@gap)
   var indexes = List<Int>()
   for index, placement in @earlier {

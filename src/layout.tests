@@ -5,7 +5,7 @@ import ./query { Dimensions, Ratio }
 import ./samples { any_point_in, any_rough_plan, any_site, point, rect }
 
 fn layout_of(plan_text: Str, query: Query, gap: Distance, count: Count) -> (List<Rect>, Bool) {
-  layout = place_all(Grid.of(plan_file.read(plan_text)), query, gap, count)
+  layout = place_all(plan_file.read(plan_text), query, gap, count)
   (layout.placements.map(placement => placement.rect), layout.has_room_for_more)
 }
 
@@ -68,7 +68,7 @@ test "a layout is the model's" (
       Query { ..plain, ratio, min_size: size },
     ] {
       expected = model.layout(clear, query, gap, count + 1)
-      layout = place_all(Grid.of(plan), query, gap, count)
+      layout = place_all(plan, query, gap, count)
       expect layout.placements == expected.first_items(count)
       expect layout.has_room_for_more == (expected.size > count)
     }

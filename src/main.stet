@@ -41,6 +41,16 @@ Options is cli.Cli {
   apart as "--apart GAP"
 }
 
+spec fn Options.asks_for(self, query: Query, gap: Distance?, count: Count) -> Bool {
+  query.include == @include
+    and query.ratio == @ratio
+    and query.min_size == @min
+    and query.size == @size
+    and query.margin == (@margin else 0)
+    and gap == @apart
+    and count == @top
+}
+
 const nothing_fits: u8 = 1
 const bad_input: u8 = 2
 const output_lost: u8 = 3
@@ -99,19 +109,21 @@ fn main() -> u8 {
   // The search is for just what was asked, in the plan that was read.
   claim before report.solve(searched, asked, count) {
     (any plan_file.read(_) returned given { given == searched })
-      and any cli.read<Options>(_, _, _, _, _) returned given {
-        asked.include == given.include
-          and asked.ratio == given.ratio
-          and asked.min_size == given.min
-          and asked.size == given.size
-          and asked.margin == (given.margin else 0)
-          and count == given.top
-      }
+      and any cli.read<Options>(_, _, _, _, _) returned given { given.asks_for(asked, none, count) }
+  }
+
+  claim before report.lay_out(searched, asked, gap, count) {
+    (any plan_file.read(_) returned given { given == searched })
+      and any cli.read<Options>(_, _, _, _, _) returned given { given.asks_for(asked, gap, count) }
   }
 
   // It says that nothing fits exactly when the search found nothing.
   claim every report.solve(_, _, _) returned placements {
     (result == nothing_fits) == placements.is_empty()
+  }
+
+  claim every report.lay_out(_, _, _, _) returned found {
+    (result == nothing_fits) == found.placements.is_empty()
   }
 
   options = cli.read<Options>("freerect", reject_repeats: true, prints_help: false) catch e {

@@ -63,9 +63,12 @@ pub data Query {
 } where size is none or (ratio is none and min_size is none)
 
 pub spec fn Query.allows(self, rect: Rect) -> Bool {
+  (@include is not some(point) or rect.holds_point(point)) and @allows_size(rect)
+}
+
+pub spec fn Query.allows_size(self, rect: Rect) -> Bool {
   (width, height) = (rect.right - rect.left, rect.top - rect.bottom)
-  (@include is not some(point) or rect.holds_point(point))
-    and (@ratio is not some(ratio) or width * ratio.height == height * ratio.width)
+  (@ratio is not some(ratio) or width * ratio.height == height * ratio.width)
     and (@min_size is not some(least) or (width >= least.width and height >= least.height))
     and (@size is not some(exact) or (width == exact.width and height == exact.height))
 }

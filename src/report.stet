@@ -1,8 +1,8 @@
 // Answers the user's question: where the best rectangles are, and what stops each side.
 import ./geometry { Distance, Rect, Side }
 import ./grid { Grid, margins_agree }
-import ./layout { Layout, Spacing, place_all }
-import ./plan { Plan }
+import ./layout { Layout, Spacing, place_all, spacing_after }
+import ./plan { Feature, Plan }
 import ./query { Query }
 import ./search { Count, Placement, accounts_for, best_placements, is_ranked }
 import ./survey { Survey }
@@ -46,7 +46,35 @@ pub fn solve(plan: Plan, query: Query, count: Count) -> List<Placement> {
 }
 
 pub fn lay_out(plan: Plan, query: Query, gap: Distance, count: Count) -> Layout {
-  layout = place_all(Grid.of(plan), query, gap, count)
+  // No two results overlap or are closer than the gap, and none is too close to a shape.
+  claim every j in 0..result.placements.size {
+    every i in 0..j {
+      (first, second) = (result.placements[i].rect, result.placements[j].rect)
+      not first.overlaps(second) and first.is_apart_from(second, gap)
+    }
+  }
+
+  claim every placement in result.placements {
+    plan.has_room_for(placement.rect) and plan.has_room_around(placement.rect, query.margin)
+  }
+
+  // Each has the size and the proportion that were asked for, and the first includes the point.
+  claim every placement in result.placements { query.allows_size(placement.rect) }
+  claim if result.placements.first() is some(first) { query.allows(first.rect) }
+
+  // Each is the best that the earlier ones left, in a space that couldn't grow at the time.
+  claim every index, placement in result.placements {
+    spacing_after(result.placements[..index], query, gap).has_next(plan, query, placement)
+  }
+
+  // It only ends early if no more would fit, and it says whether any would.
+  claim result.placements.size == count
+    or (result.placements.size < count and not result.has_room_for_more)
+  claim result.has_room_for_more == any rect: Rect {
+    spacing_after(result.placements, query, gap).admits(plan, query, rect)
+  }
+
+  layout = place_all(plan, query, gap, count)
   check_against_shapes(plan, query.margin, layout.placements)
   layout
 }
@@ -68,12 +96,44 @@ fn rect_text(rect: Rect) -> Text {
   "{size}, from {rect.left},{rect.bottom} to {rect.right},{rect.top}"
 }
 
+// The shapes and the earlier results that a space would come too close to if one side moved out.
+fn stops_of(
+  edit survey: Survey,
+  space: Rect,
+  side: Side,
+  spacing: Spacing,
+) -> (List<Feature>, List<Int>) {
+  proved require spacing.has_space(survey.plan, space)
+  claim survey.plan == old survey.plan
+  claim every grown: Rect {
+    every outer: Rect {
+      if space.grows_into(grown, side) and grown.pads_to(outer, spacing.margin) {
+        result.0 == survey.plan.features.filter(feature => not feature.shape.is_respected_by(outer))
+      }
+    }
+  }
+
+  claim not (result.0.is_empty() and result.1.is_empty())
+
+  padded = space.padded(spacing.margin)
+  shapes = survey.stops(padded, side)
+  results = spacing.results_stopping(space, side)
+  spec grown = space.box_with(space.strip_beyond(side))
+  spec outer = padded.box_with(padded.strip_beyond(side))
+  prove space.grows_into(grown, side)
+    and padded.grows_into(outer, side)
+    and grown.pads_to(outer, spacing.margin)
+  prove not spacing.is_free(survey.plan, grown)
+  prove if shapes.is_empty() { survey.plan.has_room_for(outer) }
+  prove if results.is_empty() { spacing.keeps_gap(grown) }
+  (shapes, results)
+}
+
 fn stops_text(edit survey: Survey, space: Rect, side: Side, spacing: Spacing) -> Text {
-  proved require survey.plan.has_space_around(space, spacing.margin)
+  proved require spacing.has_space(survey.plan, space)
   claim survey.plan == old survey.plan
 
-  shapes = survey.stops(space.padded(spacing.margin), side)
-  results = spacing.results_stopping(space, side)
+  (shapes, results) = stops_of(edit survey, space, side, spacing)
   if shapes.is_empty() and results.is_empty() { panic("a space could grow") }
   names = shapes.map(stop => "{stop.name} (line {stop.line})")
     + results.map(index => "result {index + 1}")
@@ -87,7 +147,7 @@ pub fn describe(
   placement: Placement,
   spacing: Spacing,
 ) -> Text {
-  proved require survey.plan.has_space_around(placement.space, spacing.margin)
+  proved require spacing.has_space(survey.plan, placement.space)
   claim survey.plan == old survey.plan
 
   Placement { rect, space } = placement
