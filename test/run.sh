@@ -76,7 +76,7 @@ done
 
 # Output that can't be written is an error.
 if [ -w /dev/full ]; then
-  for arguments in "diamond" "diamond --top 9999" "--help" "-h"; do
+  for arguments in "diamond" "diamond --top 9999" "diamond --apart 0" "--help" "-h"; do
     code=0
     "$PROGRAM" $arguments > /dev/full 2> err || code=$?
     [ "$code" = 3 ] || { echo "$arguments: exited with $code on a full disk"; exit 1; }

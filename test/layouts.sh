@@ -1,0 +1,64 @@
+#!/bin/sh
+# Has the built program, $PROGRAM, make layouts on plans 4,000 across. None should need more than a
+# few seconds, so the time limit only catches work such as a new search for each result.
+set -eu
+
+# Takes a plan, a gap, how many results to expect and other options. Checks that every two results
+# are the gap apart, and that the last line adds them up.
+expect_layout() {
+  plan=$1 gap=$2 count=$3
+  shift 3
+  timeout 30 "$PROGRAM" "$plan" --apart "$gap" "$@" > out \
+    || { echo "$plan $*: failed, or took over 30 s"; exit 1; }
+  awk -F '[ ,]+' -v gap="$gap" -v count="$count" '
+    /^[0-9]/ { n++; l[n] = $8; b[n] = $9; r[n] = $11; t[n] = $12; area += ($11 - $8) * ($12 - $9) }
+    { last = $0 }
+    END {
+      for (j = 2; j <= n; j++) for (i = 1; i < j; i++)
+        if (l[j] - r[i] < gap && l[i] - r[j] < gap && b[j] - t[i] < gap && b[i] - t[j] < gap) {
+          print "results " i " and " j " are too close"; exit 1
+        }
+      if (n != count || index(last, "Placed " n ", total area " area ". ") != 1) {
+        print "expected " count " results, but got " n " of area " area ", and then " last; exit 1
+      }
+    }' out || { echo "in $plan $*"; exit 1; }
+}
+
+expect_line() {
+  grep -qxF "$1" out || { echo "$plan: expected the line $1"; exit 1; }
+}
+
+# A square roof takes 22 rows of 34 panels.
+square="boundary 0,0 4000,0 4000,4000 0,4000"
+echo "$square" > roof
+expect_layout roof 2 300 --size 113x172 --margin 3 --top 300
+expect_line "300. 113 x 172, area 19436, from 3108,1395 to 3221,1567"
+expect_line "Placed 300, total area 5830800. More would fit."
+expect_layout roof 2 748 --size 113x172 --margin 3 --top 9999
+expect_line "Placed 748, total area 14538128. No more would fit."
+
+# The square in a diamond leaves four equal triangles, and the lowest goes first.
+echo "boundary 2000,0 4000,2000 2000,4000 0,2000" > diamond
+expect_layout diamond 0 300 --top 300
+expect_line "2. 1000 x 500, area 500000, from 1500,500 to 2500,1000"
+expect_line "5. 1000 x 500, area 500000, from 1500,3000 to 2500,3500"
+
+# A wide slanted band has millions of spaces, and one result can cut into most of them.
+echo "boundary 0,0 2000,0 4000,2000 4000,4000 2000,4000 0,2000" > band
+expect_layout band 0 300 --top 300
+expect_line "2. 2000 x 2000, area 4000000, from 2000,2000 to 4000,4000"
+expect_layout band 2 300 --size 113x172 --margin 3 --top 300
+
+# Thin diagonal obstacles leave millions of tiny spaces, nearly all tied.
+echo "$square" > stripes
+awk 'BEGIN { for (x = -4000; x < 4000; x += 4)
+  printf "obstacle %d,0 %d,4000 %d.1,4000\n", x, x + 4000, x + 4000 }' >> stripes
+expect_layout stripes 1 300 --top 300
+expect_line "Placed 300, total area 600. More would fit."
+
+# Points every 10 cells leave lanes both ways, so each upright result cuts all the level ones.
+echo "$square" > orchard
+awk 'BEGIN { for (x = 5; x < 4000; x += 10) for (y = 5; y < 4000; y += 10)
+  printf "point %d.5,%d.5\n", x, y }' >> orchard
+expect_layout orchard 3 300 --margin 1 --top 300
+expect_line "300. 7 x 3998, area 27986, from 2997,1 to 3004,3999"
