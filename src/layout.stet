@@ -19,6 +19,10 @@ pub spec fn Spacing.keeps_gap(self, rect: Rect) -> Bool {
   every placement in @earlier { rect.is_apart_from(placement.rect, @gap) }
 }
 
+pub spec fn Spacing.results_too_close_to(self, rect: Rect) -> [Int] {
+  range_list(0, @earlier.size).filter(index => not rect.is_apart_from(@earlier[index].rect, @gap))
+}
+
 pub spec fn Spacing.is_free(self, plan: Plan, rect: Rect) -> Bool {
   plan.has_room_around(rect, @margin) and @keeps_gap(rect)
 }
@@ -92,10 +96,7 @@ pub fn place_all(plan: Plan, query: Query, gap: Distance, count: Count) -> Layou
 pub fn Spacing.results_stopping(self, space: Rect, side: Side) -> List<Int> {
   proved require @keeps_gap(space)
   claim every grown: Rect {
-    if space.grows_into(grown, side) {
-      result == range_list(0, @earlier.size)
-        .filter(index => not grown.is_apart_from(@earlier[index].rect, @gap))
-    }
+    if space.grows_into(grown, side) { result == @results_too_close_to(grown) }
   }
 
   reach = space.strip_beyond(side).padded(@gap)

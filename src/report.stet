@@ -113,6 +113,10 @@ fn stops_of(
     }
   }
 
+  claim every grown: Rect {
+    if space.grows_into(grown, side) { result.1 == spacing.results_too_close_to(grown) }
+  }
+
   claim not (result.0.is_empty() and result.1.is_empty())
 
   padded = space.padded(spacing.margin)
