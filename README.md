@@ -1,6 +1,6 @@
 # Largest Free Rectangle
 
-`freerect` finds the biggest clear places for a panel, a stage or a logo. Give it a boundary, obstacles and points to avoid. It lists the upright rectangles with whole-number corners that can't grow in any direction, best first, and names what stops each side.
+`freerect` finds the biggest clear places for a panel, a stage or a logo. Give it a boundary, obstacles and points to avoid. It lists the upright rectangles with whole-number corners that can't grow in any direction, best first, and names what stops each side. It can also lay out several at once, with room around them.
 
 Build it with `stet release -o out/freerect`.
 
@@ -34,11 +34,48 @@ Build it with `stet release -o out/freerect`.
 ## Options
 | Option | What it does |
 |-|-|
-| `-n N`, `--top N` | Lists up to N rectangles, and 5 by default. They may overlap. |
+| `-n N`, `--top N` | Lists up to N rectangles, and 5 by default. Without `--apart`, they may overlap. |
 | `--include X,Y` | Lists only rectangles that have this point inside them or on an edge. |
 | `--ratio W:H` | Ranks each clear space by the largest rectangle in it of exactly this proportion, so 16:9 means 16 x 9, 32 x 18 and so on. If the space is larger, it's shown too, and the stops are the space's. |
+| `--size WxH` | Allows only rectangles of exactly this width and height, as in `113x172`. Each space gives its lowest and then leftmost one, and is shown as with `--ratio`. It can't be used with `--ratio` or `--min`. |
+| `--min WxH` | Allows only rectangles at least W wide and H high. With `--ratio`, it's the rectangle that must be so large. |
+| `--margin M` | Keeps a setback from the boundary, obstacles and points: a rectangle has to be clear with all four sides moved out by M. It's 0 by default. The margin is measured along the axes, so it's wider beside a slanted edge. |
+| `--apart GAP` | Makes the list a layout, whose results can all be used at once. |
+
+M and GAP are whole numbers from 0 to 20,000, and W and H of a size from 1 to 20,000. No size or proportion is ever turned on its side.
 
 Ties go to the lowest (the smallest y), then the leftmost, then the widest. The exit code is 0 if something fits, 1 if nothing does, 2 for a bad plan or option, and 3 if the output couldn't be written.
+
+## Layouts
+With `--apart`, each result is the best rectangle that's at least GAP from all the earlier ones, from left to right or from bottom to top. At 0 they may touch.
+
+    $ out/freerect examples/hall.txt --size 6x18 --margin 1 --apart 1
+    1. 6 x 18, area 108, from 15,1 to 21,19
+       in the space 14 x 22, area 308, from 15,1 to 29,23
+       left:   pillar (line 3)
+       right:  floor drain (line 5)
+       bottom: boundary (line 2)
+       top:    boundary (line 2)
+    2. 6 x 18, area 108, from 22,1 to 28,19
+       in the space 7 x 22, area 154, from 22,1 to 29,23
+       left:   result 1
+       right:  floor drain (line 5)
+       bottom: boundary (line 2)
+       top:    boundary (line 2)
+    3. 6 x 18, area 108, from 32,1 to 38,19
+       left:   floor drain (line 5)
+       right:  stairs (line 4)
+       bottom: boundary (line 2)
+       top:    stairs (line 4)
+    Placed 3, total area 324. No more would fit.
+
+- Placing the best one at a time needn't fit the most. "No more would fit" means beside these results, and another arrangement might hold more.
+- The layout ends at `--top` results, or when no more fit. It says "More would fit" if a higher `--top` would place another.
+- The margin doesn't apply between results, nor the gap to the plan's shapes.
+- `--include` binds only result 1, so later ones may be larger or lower.
+- Each result's space and stops are those at the time it's placed. Only the rectangle is taken, and the rest of its space stays free.
+- Laying out 300 panels on a plan 4,000 across takes a few seconds at most. With tens of thousands, the time grows with the square of their number.
+- A layout keeps all the plan's spaces in memory. That's usually little, but a wide diagonal band has millions: it took 370 MB at 4,000 across, and 9 GB and 45 seconds at 20,000.
 
 ## Plans
 A plan comes from a file or standard input. It has one `boundary`, and any number of `obstacle` and `point` lines, each with an optional name before a colon. A line that begins with a number continues the one above, and `#` starts a comment.
@@ -58,21 +95,25 @@ Other slips that leave a valid plan can't be caught, such as commenting out one 
 ## What's proved
 The proofs start from the plan and the options as they were read, and end at the results before they're printed. They call a rectangle *clear* if it doesn't touch a point to avoid, and everything within its edges is strictly inside the boundary and strictly outside every obstacle. That covers every fraction of a cell, and not just six decimal places.
 
+With a margin, a rectangle is only clear if that holds with all four sides moved out by the margin. A *space* is a clear rectangle that no larger one holds. In a layout, both have to keep the gap from the earlier results too.
+
 For every plan:
-- Every result is clear, has the proportion that you asked for and includes the point that you asked for.
+- Every result is clear, keeps your margin, and has the size, least size and proportion that you asked for. It includes the point that you asked for, unless it's a later result of a layout.
 - The first result is the largest clear rectangle with whole-number corners that meets your conditions, with ties settled as above. The command exits with 1 after a search exactly when there's no such rectangle.
-- Each result is the best such rectangle in a space, which is a clear rectangle that no larger one holds.
-- The list is in order, has no repeats, and leaves out a space's best rectangle only if it's full of better ones.
-- A side's stops are just the shapes that the space wouldn't be clear of if that side moved out by a cell, in the plan's order. Every side has at least one.
+- Each result is the best such rectangle in a space.
+- Without `--apart`, the list is in order, has no repeats, and leaves out a space's best rectangle only if it's full of better ones.
+- No two results of a layout overlap or are closer than the gap.
+- Each result of a layout is the best that the earlier ones left. The layout ends before `--top` only if no more would fit, and it finds that no more would fit exactly when none would.
+- A side's stops are just the shapes that the space wouldn't be clear of if that side moved out by a cell, in the plan's order, and the earlier results that it would then be too close to, in theirs. Every side has at least one.
 - No outline that's accepted crosses or touches itself.
 
 These are about runs that finish. It isn't proved that the program never stops on an overflow or for lack of memory.
 
-**Also checked on every run:** before anything is printed, each result is checked against the shapes themselves, and each side is checked to have a stop as it's printed. The program stops if one fails. No proof relies on these checks.
+**Also checked on every run:** before anything is printed, each result and its margin are checked against the shapes themselves, and each side is checked to have a stop as it's printed. The program stops if one fails. No proof relies on these checks.
 
 **Only tested:**
 - Reading plans and options: that numbers and corners are read as written, that a good plan is accepted, and that a mistake is refused with its line. That includes the three refusals for comments, and that no other comment changes a plan.
-- Printing, and the other exit codes.
+- Printing, which includes the numbers of the results that stop a side and a layout's last line, and the other exit codes.
 - Which space is shown when several give the same rectangle.
 
-The whole output is compared with two slow models that try every rectangle. One clips polygons and measures areas, on small plans. The other is exact, and gets plans up to 24 cells across, anywhere in the range of numbers, with slivers and misses by a millionth. The scripts in test/ run full-size plans and long lists, with a time limit.
+The whole output is compared with two slow models that try every rectangle. One clips polygons and measures areas, on small plans. The other is exact, and gets plans up to 24 cells across, anywhere in the range of numbers, with slivers and misses by a millionth. It also checks sizes, margins and layouts. The scripts in test/ run full-size plans, long lists and layouts, with a time limit.
