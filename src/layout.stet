@@ -74,16 +74,16 @@ pub fn place_all(plan: Plan, query: Query, gap: Distance, count: Count) -> Layou
   var pool = Pool(grid, Query { ..query, include: none })
   while placements.size < count and next is some(placement) {
     invariant placements.size <= count and pool.query == Query { ..query, include: none }
+
+    // The pool covers just what the results so far have left free, so its best comes next.
     invariant is_pool_for(pool, plan, spacing_after(placements, query, gap))
     invariant comes_next(next, plan, query, spacing_after(placements, query, gap))
     invariant every index, done in placements {
       spacing_after(placements[..index], query, gap).has_next(plan, query, done)
     }
 
-    spec before = placements
     placements.push(placement)
     pool.remove(placement.rect, gap)
-    proof one_more_result(plan, query, gap, before, placement)
     next = pool.best()
     proof best_comes_next(next, pool, plan, query, spacing_after(placements, query, gap))
   }

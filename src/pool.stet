@@ -70,8 +70,6 @@ fn Pool.add(edit self, spaces: [Rect]) {
   placements = placements_in(spaces, @query)
   var start = 0
   while start < placements.size {
-    invariant 0 <= start <= placements.size and @query == old @query
-    invariant every batch in @batches { batch.is_right(@query) }
     invariant every space: Rect {
       is_among(@batches, space)
         == (is_among(old @batches, space)
@@ -80,7 +78,6 @@ fn Pool.add(edit self, spaces: [Rect]) {
 
     end = min(start + batch_size, placements.size)
     batch = Batch.of(placements[start..end])
-    proof one_more_batch(@batches, batch)
     @batches.push(batch)
     start = end
   }
@@ -98,7 +95,7 @@ pub fn Pool.new(grid: Grid, query: Query) -> Pool {
 
   var pool = Pool { query, batches: [] }, sweep = Sweep(grid)
   while sweep.rows_done < grid.rows.size {
-    invariant pool.query == query and sweep.is_on(grid)
+    // The pool has only spaces, and has every one with room that the sweep has passed.
     invariant every space: Rect {
       if is_among(pool.batches, space) { grid.is_space_around(space, query.margin) }
     }
@@ -191,7 +188,6 @@ fn outermost(take parts: List<Rect>, side: Side) -> List<Rect> {
 
   var kept = List<Rect>()
   for index, part in parts {
-    invariant every outer in kept { parts.has(outer) }
     invariant every done in parts[..index] {
       any outer in kept { outer.holds(done) }
     }

@@ -129,7 +129,6 @@ fn stops_of(
     and grown.pads_to(outer, spacing.margin)
   prove not spacing.is_free(survey.plan, grown)
   prove if shapes.is_empty() { survey.plan.has_room_for(outer) }
-  prove if results.is_empty() { spacing.keeps_gap(grown) }
   (shapes, results)
 }
 

@@ -83,8 +83,6 @@ pub fn Survey.stops(edit self, rect: Rect, side: Side) -> List<Feature> {
     if rect.grows_into(grown, side) {
       result == @plan.features.filter(feature => not feature.shape.is_respected_by(grown))
     }
-  } by {
-    strip_decides(@plan, rect, rect.strip_beyond(side), grown)
   }
 
   // Every side of a space has something to name.

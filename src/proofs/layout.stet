@@ -12,21 +12,6 @@ spec fn comes_next(next: Placement?, plan: Plan, query: Query, spacing: Spacing)
   every rect: Rect { not spacing.admits(plan, query, rect) }
 }
 
-proof fn one_more_result(
-  plan: Plan,
-  query: Query,
-  gap: Distance,
-  earlier: [Placement],
-  next: Placement,
-) {
-  claim every rect: Rect {
-    (every placement in earlier + [next] { rect.is_apart_from(placement.rect, gap) })
-      == (spacing_after(earlier, query, gap).keeps_gap(rect) and rect.is_apart_from(next.rect, gap))
-  }
-
-  claim every index in 0..=earlier.size { (earlier + [next])[..index] == earlier[..index] }
-}
-
 proof fn best_comes_next(next: Placement?, pool: Pool, plan: Plan, query: Query, spacing: Spacing) {
   require spacing.earlier.size > 0, pool.query == Query { ..query, include: none }
   require is_pool_for(pool, plan, spacing)
@@ -42,13 +27,5 @@ proof fn best_comes_next(next: Placement?, pool: Pool, plan: Plan, query: Query,
 
   claim comes_next(next, plan, query, spacing)
 
-  prove every rect: Rect {
-    if query.allows_size(rect) { pool.query.allows(rect) and pool.query.fits_in(rect) }
-  }
-
-  if next is some(best) {
-    larger_beats(best.space)
-    prove spacing.admits(plan, query, best.rect)
-    prove spacing.has_space(plan, best.space)
-  }
+  if next is some(best) { larger_beats(best.space) }
 }

@@ -1,11 +1,6 @@
 // Why no rectangle in a space beats the one that `fit` chooses.
 part of query
 
-proof fn smaller_area(width: Int, height: Int, wider: Int, taller: Int) {
-  require 0 < width <= wider, 0 < height <= taller
-  claim width * height < wider * taller or (width == wider and height == taller)
-}
-
 proof fn product_divides(n: Int, first: Int, second: Int) {
   require n > 0, first > 0, second > 0, n % first == 0, (n / first) % second == 0
   claim n % (first * second) == 0 and first * second <= n
@@ -72,7 +67,6 @@ proof fn scale_is_largest(ratio: Ratio, space: Rect, scale: Int) {
     (across, up) = (other.right - other.left, other.top - other.bottom)
     if space.holds(other) and across * ratio.height == up * ratio.width {
       is_whole_multiple(ratio.width, ratio.height, across, up)
-      smaller_area(across, up, scale * ratio.width, scale * ratio.height)
     }
   }
 }
