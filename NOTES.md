@@ -16,6 +16,8 @@ None.
 10. No two results of a layout overlap or are closer than the gap.
 11. Every result keeps my margin from every shape, and has the size that I asked for.
 12. Each result of a layout is the best that's left, and it says "No more would fit" exactly when none would.
+13. With `--center`, every result is as near the middle of its space as it can be.
+14. `--center` never changes whether anything fits, or the area of the first result.
 
 ## Other rules
 - A rectangle's edge may not touch a point to avoid. So a point at 5,5 takes the four cells around it, and leaves 10 x 4 of a 10 x 10 room. One at 5.5,5.5 takes one cell.
@@ -29,7 +31,10 @@ None.
 - A shape with no name goes by its keyword. Names may repeat, since each is shown with its line.
 - No word of a name may start like X,Y, since it may be a corner that's on the wrong side of the colon. So `column 3,4:` is refused, and `column (3,4):` is a name.
 - A ratio may have decimals, and is put in lowest terms: 2.35:1 is 47:20, so nothing smaller than 47 x 20 has it.
-- At a fixed proportion or size, a rectangle sits as low and as far left in its space as the required point allows. If several spaces give the same rectangle, it's listed once, with the best of them.
+- At a fixed proportion or size, a rectangle sits as low and as far left in its space as the required point allows, or with `--center` as near its middle. If several spaces give the same rectangle, it's listed once, with the best of them.
+- A required point outranks `--center` (rule 4). A rectangle whose middle position would miss the point moves just far enough to include it, along each axis, and is still listed.
+- With `--center`, an odd spare cell is left over on the right or at the top, for negative coordinates too. The list is ranked by where the rectangles end up, and only then cut to `--top`.
+- `--center` is refused with `--apart`, even without a size or a proportion.
 - A margin's edge may not touch a point to avoid either, so a result is always more than the margin from a point.
 - A required point has to be in the rectangle itself. One that's only in its margin doesn't count.
 - A size is digits, a small `x` and digits, so `3X4`, `3 x 4` and `3.0x4` are refused.
