@@ -118,6 +118,23 @@ pub fn holds(outer: Rect, inner: Rect) -> Bool {
     and inner.top <= outer.top
 }
 
+// How uneven the room around a rectangle is, from left to right and from bottom to top together.
+fn imbalance(space: Rect, rect: Rect) -> Int {
+  ((rect.left - space.left) - (space.right - rect.right)).abs()
+    + ((rect.bottom - space.bottom) - (space.top - rect.top)).abs()
+}
+
+// Of the rectangles in a space that are as wide and as high as `like`, the nearest to its middle.
+// They're best first, so a tie leaves the spare cell on the right or at the top.
+fn most_central(rects: [Rect], space: Rect, like: Rect) -> Rect {
+  alike = rects.filter(
+    it => holds(space, it)
+      and it.right - it.left == like.right - like.left
+      and it.top - it.bottom == like.top - like.bottom
+  )
+  alike.min_by(it => imbalance(space, it)) else panic("a rectangle is like itself")
+}
+
 // Given every clear rectangle, finds the best qualifying one in each that can't grow. They're best
 // first, with no repeats.
 pub fn placements(take clear: List<Rect>, query: Query) -> List<Placement> {
@@ -127,7 +144,8 @@ pub fn placements(take clear: List<Rect>, query: Query) -> List<Placement> {
   var found = List<Placement>()
   for space in clear {
     if Side.all.any(side => known.has(grown(space, side))) { continue }
-    rect = qualifying.first_where(it => holds(space, it)) else continue
+    best = qualifying.first_where(it => holds(space, it)) else continue
+    rect = if query.is_centered { most_central(qualifying, space, best) } else { best }
     if not found.any(earlier => earlier.rect == rect) { found.push(Placement { rect, space }) }
   }
 

@@ -1,7 +1,7 @@
 // The conditions that a user can put on a rectangle.
 part proofs/query
 
-import ./geometry { Distance, Point, Rect, read_number, round_up }
+import ./geometry { Distance, Point, Rect, read_number, round_down, round_up }
 
 // A proportion in lowest terms, which is also the smallest rectangle that has it.
 pub type Ratio { pub readonly width: Int, pub readonly height: Int } where width > 0 and height > 0
@@ -53,13 +53,15 @@ pub Dimensions is FromText {
   }
 }
 
-// The margin decides which rectangles are clear, and the rest which of those are allowed.
+// The margin decides which rectangles are clear, `is_centered` where one sits in its space, and the
+// rest which are allowed.
 pub data Query {
   margin: Distance = 0,
   include: Point? = none,
   ratio: Ratio? = none,
   min_size: Dimensions? = none,
   size: Dimensions? = none,
+  is_centered: Bool = false,
 } where size is none or (ratio is none and min_size is none)
 
 pub spec fn Query.allows(self, rect: Rect) -> Bool {
@@ -108,11 +110,17 @@ pub fn Query.fit(self, space: Rect) -> Rect? {
   (width, height) = try @largest_in(space)
   if @min_size is some(least) and (width < least.width or height < least.height) { return none }
 
-  // It sits in the space's bottom left corner, unless it has to move to reach the point.
+  // It sits in the space's bottom left corner or its middle, unless it has to move to reach the
+  // point. An odd spare cell is left over on the right, or at the top.
   var left = space.left, bottom = space.bottom
+  if @is_centered {
+    left += (space.width() - width) / 2
+    bottom += (space.height() - height) / 2
+  }
+
   if @include is some(point) {
-    left = max(left, round_up(point.x) - width)
-    bottom = max(bottom, round_up(point.y) - height)
+    left = left.clamp(round_up(point.x) - width, round_down(point.x))
+    bottom = bottom.clamp(round_up(point.y) - height, round_down(point.y))
   }
 
   Rect { left, bottom, right: left + width, top: bottom + height }

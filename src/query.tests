@@ -50,3 +50,27 @@ test "an exact size sits low and left, reaches the point, and isn't turned on it
   expect Query { size, include: point("6.5,9") }.fit(rect(1, 1, 9, 9)) == rect(3, 7, 7, 9)
   expect Query { size }.fit(each(rect(0, 0, 3, 9), rect(0, 0, 9, 1))) is none
 }
+
+test "a centered fit leaves an odd cell on the right and at the top, on either side of 0" {
+  query = Query { size: Dimensions { width: 4, height: 2 }, is_centered: true }
+  expect query.fit(rect(0, 0, 10, 10)) == rect(3, 4, 7, 6)
+  expect query.fit(rect(0, 0, 7, 5)) == rect(1, 1, 5, 3)
+  expect query.fit(rect(-7, -5, 0, 0)) == rect(-6, -4, -2, -2)
+  expect query.fit(rect(-3, -2, 2, 1)) == rect(-3, -2, 1, 0)
+}
+
+test "a centered fit moves no further than it must to include the point" {
+  size = Dimensions { width: 4, height: 2 }
+  for (place, left, bottom) in [
+    ("0,0", -2, -1),
+    ("2,-1", -2, -1),
+    ("2.000001,0", -1, -1),
+    ("-2.000001,0", -3, -1),
+    ("0,-3.5", -2, -4),
+    ("-5,5", -5, 3),
+    ("5,-5", 1, -5),
+  ] {
+    query = Query { size, include: point(place), is_centered: true }
+    expect query.fit(rect(-5, -5, 5, 5)) == rect(left, bottom, left + 4, bottom + 2)
+  }
+}

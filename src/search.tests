@@ -37,6 +37,22 @@ test "a rectangle that two spaces give is listed once, with the larger" {
     == [Placement { rect: rect(0, 0, 2, 2), space: rect(0, 0, 2, 9) }]
 }
 
+test "centered rectangles are ranked where they end up, and only then cut" {
+  // The tall space starts lower, but its middle is higher.
+  tee = "boundary 0,0 2,0 2,2 8,2 8,4 2,4 2,12 0,12"
+  square = Query { ratio: Ratio(1, 1) }
+  centered = Query { ..square, is_centered: true }
+  expect best(tee, 9, square) == [rect(0, 0, 2, 2), rect(0, 2, 2, 4)]
+  expect best(tee, 9, centered) == [rect(3, 2, 5, 4), rect(0, 5, 2, 7)]
+  expect best(tee, 1, centered) == [rect(3, 2, 5, 4)]
+}
+
+test "spaces that share a corner give a centered rectangle each" {
+  elbow = "boundary 0,0 5,0 5,2 2,2 2,9 0,9"
+  expect best(elbow, 9, Query { ratio: Ratio(1, 1), is_centered: true })
+    == [rect(1, 0, 3, 2), rect(0, 3, 2, 5)]
+}
+
 type Few = Int where 1 <= it <= 12
 type Part = Int where 1 <= it <= 4
 
@@ -49,6 +65,26 @@ test "the list is the start of the model's" (extra_corners: u8, count: Few, part
       expect found == model.placements(model.clear_rects(plan), query).first_items(count)
       expect found.first()?.rect
         == model.clear_rects(plan).first_where(it => model.qualifies(it, query))
+    }
+  }
+}
+
+test "a centered list is the start of the model's, and starts with as large a rectangle" (
+  extra_corners: u8,
+  count: Few,
+  parts: (Part, Part),
+) {
+  plan = any_plan(extra_corners)
+  (grid, clear) = (Grid.of(plan), model.clear_rects(plan))
+  for include in [none, some(any_point())] {
+    for ratio in [none, some(Ratio(parts.0, parts.1))] {
+      query = Query { include, ratio, is_centered: true }
+      found = best_placements(grid, query, count)
+      expect found == model.placements(clear, query).first_items(count)
+      expect found.first().map(first => first.rect.area())
+        == best_placements(grid, Query { include, ratio }, 1)
+          .first()
+          .map(first => first.rect.area())
     }
   }
 }
