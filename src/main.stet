@@ -24,11 +24,13 @@ data Options {
   ratio: Ratio?,      // rank by the largest rectangle of exactly this proportion
   min: Dimensions?,   // only list rectangles that are at least this wide and high
   size: Dimensions?,  // only list rectangles of exactly this width and height
+  center: Bool,       // with --size or --ratio, put each rectangle in the middle of its space
   margin: Distance?,  // keep this far from the boundary, obstacles and points (0 by default)
   apart: Distance?,   // make a layout, whose results are all at least this far from each other
 }
   where size is none or ratio is none, "--size can't be used with --ratio",
-    size is none or min is none, "--size can't be used with --min"
+    size is none or min is none, "--size can't be used with --min",
+    not center or apart is none, "--center can't be used with --apart"
 
 Options is cli.Cli {
   plan as "PLAN",
@@ -37,6 +39,7 @@ Options is cli.Cli {
   ratio as "--ratio W:H",
   min as "--min WxH",
   size as "--size WxH",
+  center as "--center",
   margin as "--margin M",
   apart as "--apart GAP"
 }
@@ -46,9 +49,17 @@ spec fn Options.asks_for(self, query: Query, gap: Distance?, count: Count) -> Bo
     and query.ratio == @ratio
     and query.min_size == @min
     and query.size == @size
+    and query.is_centered == @center
     and query.margin == (@margin else 0)
     and gap == @apart
     and count == @top
+}
+
+// cli's `reject_repeats` only covers options that take a value. After `--`, an argument is a file.
+fn is_repeated(flag: Str) -> Bool {
+  arguments = Env.args()
+  end = arguments.find_where(argument => argument == "--") else arguments.size
+  arguments[..end].count(argument => argument == flag) > 1
 }
 
 const nothing_fits: u8 = 1
@@ -130,6 +141,10 @@ fn main() -> u8 {
     return if e.reason is :help { print_help(e.help) } else { cli.report(e) }
   }
 
+  if is_repeated("--center") {
+    return cli.report(cli.invalid("freerect", "--center was given twice"))
+  }
+
   input = io.reader_or_stdin(options.plan?.path()).read_all() catch e {
     return complain(bad_input, "{e}")
   }
@@ -140,6 +155,7 @@ fn main() -> u8 {
     ratio: options.ratio,
     min_size: options.min,
     size: options.size,
+    is_centered: options.center,
     margin: options.margin else 0,
   }
 
