@@ -16,6 +16,10 @@ expect_first() {
 # The widest boundary that's allowed.
 echo "boundary 10000,0 20000,10000 10000,20000 0,10000" > widest
 expect_first "10000 x 10000, area 100000000, from 5000,5000 to 15000,15000" widest
+expect_first "3 x 2, area 6, from 9998,9999 to 10001,10001" widest --size 3x2 --center --top 9999
+
+# All of a diamond's spaces have the same middle, so they give one centered rectangle.
+[ "$(grep -c from out)" = 2 ]
 
 # A diamond has a space for each even width, and holds a rectangle if width + height <= 4000.
 echo "boundary 2000,0 4000,2000 2000,4000 0,2000" > diamond
@@ -31,6 +35,8 @@ echo "boundary $far 999996000,-999998000" > far
 expect_first "2000 x 2000, area 4000000, from 999997000,-999999000 to 999999000,-999997000" far
 echo "boundary $far 999996000.000001,-999998000" > nudged
 expect_first "1999 x 2000, area 3998000, from 999997001,-999999000 to 999999000,-999997000" nudged
+expect_first "3 x 3, area 9, from 999997998,-999998002 to 999998001,-999997999" far \
+  --size 3x3 --center
 
 # Thin diagonal obstacles leave millions of tiny spaces, nearly all tied.
 square="boundary 0,0 4000,0 4000,4000 0,4000"
@@ -38,12 +44,16 @@ echo "$square" > stripes
 awk 'BEGIN { for (x = -4000; x < 4000; x += 4)
   printf "obstacle %d,0 %d,4000 %d.1,4000\n", x, x + 4000, x + 4000 }' >> stripes
 expect_first "2 x 1, area 2, from 2,0 to 4,1" stripes
+expect_first "1 x 1, area 1, from 2,0 to 3,1" stripes --ratio 1:1 --center
 
 # Points every 10 cells leave long lanes both ways. The upright ones start lowest.
 echo "$square" > orchard
 awk 'BEGIN { for (x = 5; x < 4000; x += 10) for (y = 5; y < 4000; y += 10)
   printf "point %d.5,%d.5\n", x, y }' >> orchard
 expect_first "9 x 4000, area 36000, from 6,0 to 15,4000" orchard
+
+# Centered, the lowest is in the level lane along the bottom, from 0,0 to 4000,5.
+expect_first "4 x 2, area 8, from 1998,1 to 2002,3" orchard --size 4x2 --center
 
 # A circle of radius 2000 with 100,000 corners. A square in it has a side of at most 2828.4.
 awk 'BEGIN { print "boundary"; for (i = 0; i < 100000; i++) { angle = i * atan2(0, -1) / 50000
