@@ -173,3 +173,10 @@ pub spec fn Rect.beats(self, other: Rect) -> Bool {
   if @left != other.left { return @left < other.left }
   @top < other.top
 }
+
+// Whether its middle is at least as near the space's as the other's is, along each axis.
+pub spec fn Rect.is_as_central_as(self, other: Rect, space: Rect) -> Bool {
+  (across, up) = (space.left + space.right, space.bottom + space.top)
+  (@left + @right - across).abs() <= (other.left + other.right - across).abs()
+    and (@bottom + @top - up).abs() <= (other.bottom + other.top - up).abs()
+}

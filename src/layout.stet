@@ -55,6 +55,7 @@ pub spec fn spacing_after(earlier: [Placement], query: Query, gap: Distance) -> 
 }
 
 pub fn place_all(plan: Plan, query: Query, gap: Distance, count: Count) -> Layout {
+  proved require not query.is_centered
   claim every index, placement in result.placements {
     spacing_after(result.placements[..index], query, gap).has_next(plan, query, placement)
   }

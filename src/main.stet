@@ -100,6 +100,8 @@ fn print_list(plan: Plan, query: Query, count: Count) -> Bool {
 
 // Returns false, and prints nothing, if nothing fits.
 fn print_layout(plan: Plan, query: Query, gap: Distance, count: Count) -> Bool {
+  proved require not query.is_centered
+
   found = report.lay_out(plan, query, gap, count)
   if found.placements.is_empty() { return false }
 

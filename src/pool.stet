@@ -18,6 +18,7 @@ data Batch { spaces: List<Rect>, bounds: Rect, best: Placement }
 
 // It leaves out the spaces that have no room for a rectangle that the query allows.
 pub type Pool { pub readonly query: Query, batches: List<Batch> }
+  claim not @query.is_centered
   claim every batch in @batches { batch.is_right(@query) }
 
 // Whether the rectangle is in one of the spaces.
@@ -40,7 +41,8 @@ fn Batch.of(placements: [Placement]) -> Batch {
   }
 
   claim every query: Query {
-    if every placement in placements { query.is_best_in(placement.space, placement.rect) } {
+    if not query.is_centered
+        and every placement in placements { query.is_best_in(placement.space, placement.rect) } {
       result.is_right(query)
     }
   }
@@ -84,6 +86,7 @@ fn Pool.add(edit self, spaces: [Rect]) {
 }
 
 pub fn Pool.new(grid: Grid, query: Query) -> Pool {
+  proved require not query.is_centered
   claim result.query == query
   claim every rect: Rect {
     if query.fits_in(rect) {

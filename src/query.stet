@@ -79,10 +79,25 @@ pub spec fn Query.fits_in(self, space: Rect) -> Bool {
   any rect: Rect { space.holds(rect) and @allows(rect) }
 }
 
-// Whether `rect` is in the space and meets the conditions, and beats any other that does.
+// Which of two rectangles a space should give. When centering, being nearer its middle counts for
+// less than being larger, and for more than being lower or further left.
+pub spec fn Query.prefers(self, rect: Rect, other: Rect, space: Rect) -> Bool {
+  if not @is_centered or rect.cell_count() != other.cell_count() { return rect.beats(other) }
+  rect.is_as_central_as(other, space)
+    and (rect.beats(other) or not other.is_as_central_as(rect, space))
+}
+
+// Whether `first` may start a list, given a rival that's clear and allowed. Centering may move it
+// above or to the right of a rival, but never makes it smaller.
+pub spec fn Query.may_lead(self, first: Rect, rival: Rect) -> Bool {
+  if @is_centered { return first.cell_count() >= rival.cell_count() }
+  first == rival or first.beats(rival)
+}
+
+// Whether `rect` is in the space, meets the conditions, and is preferred to any other that does.
 pub spec fn Query.is_best_in(self, space: Rect, rect: Rect) -> Bool {
   space.holds(rect) and @allows(rect) and every other: Rect {
-    if space.holds(other) and @allows(other) { other == rect or rect.beats(other) }
+    if space.holds(other) and @allows(other) { other == rect or @prefers(rect, other, space) }
   }
 }
 

@@ -19,7 +19,20 @@ pub fn solve(plan: Plan, query: Query, count: Count) -> List<Placement> {
   // Nobody can find a better rectangle than the first, or find any if the list is empty.
   claim every rival: Rect {
     if plan.has_room_around(rival, query.margin) and query.allows(rival) {
-      result.first() is some(first) and (first.rect == rival or first.rect.beats(rival))
+      result.first() is some(first) and query.may_lead(first.rect, rival)
+    }
+  }
+
+  // A centered result can't be moved nearer the middle of its space, and still meet the conditions.
+  claim every placement in result {
+    Placement { rect, space } = placement
+    every other: Rect {
+      if query.is_centered
+          and space.holds(other)
+          and query.allows(other)
+          and other.cell_count() == rect.cell_count() {
+        rect.is_as_central_as(other, space)
+      }
     }
   }
 
@@ -45,7 +58,19 @@ pub fn solve(plan: Plan, query: Query, count: Count) -> List<Placement> {
   found
 }
 
+// Centering never changes whether anything fits, or the area of the first result. Nothing calls
+// this, but as a lemma it would have to show that `solve` never panics.
+pub fn centering_keeps_first_area(plan: Plan, query: Query, count: Count) -> Bool {
+  claim result
+
+  centered = solve(plan, Query { ..query, is_centered: true }, count)
+  plain = solve(plan, Query { ..query, is_centered: false }, count)
+  centered.first()?.rect.area() == plain.first()?.rect.area()
+}
+
 pub fn lay_out(plan: Plan, query: Query, gap: Distance, count: Count) -> Layout {
+  proved require not query.is_centered
+
   // No two results overlap or are closer than the gap, and none is too close to a shape.
   claim every j in 0..result.placements.size {
     every i in 0..j {

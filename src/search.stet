@@ -88,7 +88,7 @@ pub fn best_placements(grid: Grid, query: Query, count: Count) -> List<Placement
   // Nobody can find a better rectangle than the first, whether or not it fills a space.
   claim every rival: Rect {
     if grid.is_clear_around(rival, query.margin) and query.allows(rival) {
-      result.first() is some(first) and (first.rect == rival or first.rect.beats(rival))
+      result.first() is some(first) and query.may_lead(first.rect, rival)
     }
   }
 

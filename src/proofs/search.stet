@@ -126,7 +126,7 @@ proof fn handled_is_complete(grid: Grid, query: Query, count: Int, list: [Placem
 
   claim every rival: Rect {
     if grid.is_clear_around(rival, query.margin) and query.allows(rival) {
-      list.first() is some(first) and (first.rect == rival or first.rect.beats(rival))
+      list.first() is some(first) and query.may_lead(first.rect, rival)
     }
   } by {
     prove is_handled(list, query, count, space_around(grid, query.margin, rival))
