@@ -37,7 +37,8 @@ Build it with `stet release -o out/freerect`.
 | `-n N`, `--top N` | Lists up to N rectangles, and 5 by default. Without `--apart`, they may overlap. |
 | `--include X,Y` | Lists only rectangles that have this point inside them or on an edge. |
 | `--ratio W:H` | Ranks each clear space by the largest rectangle in it of exactly this proportion, so 16:9 means 16 x 9, 32 x 18 and so on. If the space is larger, it's shown too, and the stops are the space's. |
-| `--size WxH` | Allows only rectangles of exactly this width and height, as in `113x172`. Each space gives its lowest and then leftmost one, and is shown as with `--ratio`. It can't be used with `--ratio` or `--min`. |
+| `--size WxH` | Allows only rectangles of exactly this width and height, as in `113x172`. Each space gives its lowest and then leftmost one, unless it's centered, and is shown as with `--ratio`. It can't be used with `--ratio` or `--min`. |
+| `--center` | With `--size` or `--ratio`, puts each rectangle in the middle of its space. Without them it changes nothing. It can't be used with `--apart`. |
 | `--min WxH` | Allows only rectangles at least W wide and H high. With `--ratio`, it's the rectangle that must be so large. |
 | `--margin M` | Keeps a setback from the boundary, obstacles and points: a rectangle has to be clear with all four sides moved out by M. It's 0 by default. The margin is measured along the axes, so it's wider beside a slanted edge. |
 | `--apart GAP` | Makes the list a layout, whose results can all be used at once. |
@@ -45,6 +46,22 @@ Build it with `stet release -o out/freerect`.
 M and GAP are whole numbers from 0 to 20,000, and W and H of a size from 1 to 20,000. No size or proportion is ever turned on its side.
 
 Ties go to the lowest (the smallest y), then the leftmost, then the widest. The exit code is 0 if something fits, 1 if nothing does, 2 for a bad plan or option, and 3 if the output couldn't be written.
+
+## Centering
+With `--center`, each space gives a rectangle of the same width and height as without it, but in its middle.
+
+    $ out/freerect examples/hall.txt --size 6x4 --center --top 1
+    1. 6 x 4, area 24, from 17,0 to 23,4
+       in the space 39 x 4, area 156, from 1,0 to 40,4
+       left:   boundary (line 2)
+       right:  boundary (line 2)
+       bottom: boundary (line 2)
+       top:    boundary (line 2), floor drain (line 5)
+
+- Corners stay whole numbers. An odd spare cell is left over on the right, or at the top.
+- With `--include`, a rectangle moves off the middle just as far as it must to include the point.
+- With `--margin`, the space is what's left inside the margin.
+- The list is ranked by the rectangles as they're printed, so its order and length may change. With `--size` they all have the same area, so the lowest comes first, and not the one in the largest space.
 
 ## Layouts
 With `--apart`, each result is the best rectangle that's at least GAP from all the earlier ones, from left to right or from bottom to top. At 0 they may touch.
@@ -99,8 +116,9 @@ With a margin, a rectangle is only clear if that holds with all four sides moved
 
 For every plan:
 - Every result is clear, keeps your margin, and has the size, least size and proportion that you asked for. It includes the point that you asked for, unless it's a later result of a layout.
-- The first result is the largest clear rectangle with whole-number corners that meets your conditions, with ties settled as above. The command exits with 1 after a search exactly when there's no such rectangle.
-- Each result is the best such rectangle in a space.
+- The first result is the largest clear rectangle with whole-number corners that meets your conditions. Without `--center`, no other of that area wins a tie with it. The command exits with 1 after a search exactly when there's no such rectangle.
+- Each result is the best such rectangle in a space. With `--center`, that's the one of the largest that's nearest the space's middle along both axes, and then the lowest and leftmost.
+- `--center` never changes whether anything fits, or the area of the first result.
 - Without `--apart`, the list is in order, has no repeats, and leaves out a space's best rectangle only if it's full of better ones.
 - No two results of a layout overlap or are closer than the gap.
 - Each result of a layout is the best that the earlier ones left. The layout ends before `--top` only if no more would fit, and it finds that no more would fit exactly when none would.
@@ -116,4 +134,4 @@ These are about runs that finish. It isn't proved that the program never stops o
 - Printing, which includes the numbers of the results that stop a side and a layout's last line, and the other exit codes.
 - Which space is shown when several give the same rectangle.
 
-The whole output is compared with two slow models that try every rectangle. One clips polygons and measures areas, on small plans. The other is exact, and gets plans up to 24 cells across, anywhere in the range of numbers, with slivers and misses by a millionth. It also checks sizes, margins and layouts. The scripts in test/ run full-size plans, long lists and layouts, with a time limit.
+The whole output is compared with two slow models that try every rectangle. One clips polygons and measures areas, on small plans. The other is exact, and gets plans up to 24 cells across, anywhere in the range of numbers, with slivers and misses by a millionth. It also checks sizes, margins, centering and layouts. The scripts in test/ run full-size plans, long lists and layouts, with a time limit.
