@@ -131,11 +131,15 @@ pub fn Query.fit(self, space: Rect) -> Rect? {
   if @is_centered {
     left += (space.width() - width) / 2
     bottom += (space.height() - height) / 2
+    if @include is some(point) {
+      left = min(left, round_down(point.x))
+      bottom = min(bottom, round_down(point.y))
+    }
   }
 
   if @include is some(point) {
-    left = left.clamp(round_up(point.x) - width, round_down(point.x))
-    bottom = bottom.clamp(round_up(point.y) - height, round_down(point.y))
+    left = max(left, round_up(point.x) - width)
+    bottom = max(bottom, round_up(point.y) - height)
   }
 
   Rect { left, bottom, right: left + width, top: bottom + height }
