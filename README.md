@@ -110,19 +110,23 @@ A plan is refused, with the line to change, where a comment may have swallowed p
 Other slips that leave a valid plan can't be caught, such as commenting out one line of corners, or typing `point 5:5,4` for `point 5.5,4`.
 
 ## What's proved
-The proofs start from the plan and the options as they were read, and end at the results before they're printed. They call a rectangle *clear* if it doesn't touch a point to avoid, and everything within its edges is strictly inside the boundary and strictly outside every obstacle. That covers every fraction of a cell, and not just six decimal places.
+The proofs start from the plan and the options as they were read, and end at the results before they're printed. So they can't tell if a shape was mistyped or misread.
 
-With a margin, a rectangle is only clear if that holds with all four sides moved out by the margin. A *space* is a clear rectangle that no larger one holds. In a layout, both have to keep the gap from the earlier results too.
+A rectangle is *clear* if it stays inside the boundary, covers no part of an obstacle, however thin, and doesn't touch a point to avoid. Its edges may touch the boundary or an obstacle. With a margin, it has to be clear with all four sides moved out by the margin. In a layout, it has to keep the gap from the earlier results too.
+
+A *space* is a clear rectangle that can't grow in any direction. All of these rectangles are upright, with whole-number corners.
 
 For every plan:
 - Every result is clear, keeps your margin, and has the size, least size and proportion that you asked for. It includes the point that you asked for, unless it's a later result of a layout.
-- The first result is the largest clear rectangle with whole-number corners that meets your conditions. Without `--center`, no other of that area wins a tie with it. The command exits with 1 after a search exactly when there's no such rectangle.
-- Each result is the best such rectangle in a space. With `--center`, that's the one of the largest that's nearest the space's middle along both axes, and then the lowest and leftmost.
+- The first result is the largest clear rectangle that meets your conditions. Without `--center`, a tie goes to the lowest, then the leftmost, then the widest.
+- After a search, the command exits with 1 exactly when no clear rectangle meets your conditions.
+- Each result lies in a space, and is the best rectangle there that meets your conditions.
+- With `--center`, each result is as near the middle of its space as whole numbers and `--include` allow. Of equally near positions, it takes the lowest and leftmost.
 - `--center` never changes whether anything fits, or the area of the first result.
-- Without `--apart`, the list is in order, has no repeats, and leaves out a space's best rectangle only if it's full of better ones.
+- Without `--apart`, the list is in order and has no repeats. A space's best rectangle is left out only if `--top` better ones are listed.
 - No two results of a layout overlap or are closer than the gap.
-- Each result of a layout is the best that the earlier ones left. The layout ends before `--top` only if no more would fit, and it finds that no more would fit exactly when none would.
-- A side's stops are just the shapes that the space wouldn't be clear of if that side moved out by a cell, in the plan's order, and the earlier results that it would then be too close to, in theirs. Every side has at least one.
+- Each result of a layout is the best that the earlier ones left. The layout ends before `--top` only if no more would fit, and it's always right about whether more would.
+- Every side of a space has at least one stop. Its stops are exactly the shapes and earlier results that would be in the way if it moved out by a cell. Shapes are in the plan's order, and results in the layout's.
 - No outline that's accepted crosses or touches itself.
 
 These are about runs that finish. It isn't proved that the program never stops on an overflow or for lack of memory.
@@ -130,7 +134,7 @@ These are about runs that finish. It isn't proved that the program never stops o
 **Also checked on every run:** before anything is printed, each result and its margin are checked against the shapes themselves, and each side is checked to have a stop as it's printed. The program stops if one fails. No proof relies on these checks.
 
 **Only tested:**
-- Reading plans and options: that numbers and corners are read as written, that a good plan is accepted, and that a mistake is refused with its line. That includes the three refusals for comments, and that no other comment changes a plan.
+- Reading plans and options: that every shape, corner, number and name is read as written, that a good plan is accepted, and that a mistake is refused with its line. That includes the three refusals for comments, and that no other comment changes a plan.
 - Printing, which includes the numbers of the results that stop a side and a layout's last line, and the other exit codes.
 - Which space is shown when several give the same rectangle.
 
