@@ -109,6 +109,10 @@ A plan is refused, with the line to change, where a comment may have swallowed p
 
 Other slips that leave a valid plan can't be caught, such as commenting out one line of corners, or typing `point 5:5,4` for `point 5.5,4`.
 
+**Don't join plans with `cat`.** If one file ends in a comment with no line feed, the next file's first line becomes part of that comment. An obstacle on that line is lost without warning, and a result may cover it. `awk 1` joins files safely, since it ends the last line of each:
+
+    $ awk 1 room.txt shed.txt | out/freerect
+
 ## What's proved
 The proofs start from the plan and the options as they were read, and end at the results before they're printed. So they can't tell if a shape was mistyped or misread.
 

@@ -158,6 +158,24 @@ test "points before a colon aren't taken for a name" with scenarios {
 
 const square_room = "boundary 0,0 10,0 10,10 0,10"
 
+test "a shape that's joined onto a comment is part of it, unless a line feed comes between"
+    with scenarios {
+  (first, second) = ("{square_room} # in metres", "obstacle shed: 1,1 9,1 9,9 1,9\n")
+  expected = printed("""
+    1. 10 x 1, area 10, from 0,0 to 10,1
+       left:   boundary (line 1)
+       right:  boundary (line 1)
+       bottom: boundary (line 1)
+       top:    shed (line 2)
+    """)
+
+  with_tool(() => {
+    expect run_command("--top 1", input: "{first}\n{second}") == expected
+    expect run_command("--top 1", input: "{first}{second}")
+      == run_command("--top 1", input: square_room)
+  })
+}
+
 test "a name may be a number" with scenarios {
   expected = printed("""
     1. 10 x 5, area 50, from 0,5 to 10,10

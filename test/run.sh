@@ -84,6 +84,11 @@ for turn in 0 45 90 135; do
   done
 done
 
+# README.md's way of joining files keeps a shape after a comment that has no line feed.
+printf 'boundary 0,0 10,0 10,10 0,10 # in metres' > room.txt
+printf 'obstacle shed: 1,1 9,1 9,9 1,9' > shed.txt
+awk 1 room.txt shed.txt | expect_first "10 x 1, area 10, from 0,0 to 10,1"
+
 # Output that can't be written is an error.
 if [ -w /dev/full ]; then
   for arguments in "diamond" "diamond --top 9999" "diamond --apart 0" "--help" "-h"; do
