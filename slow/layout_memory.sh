@@ -1,0 +1,34 @@
+#!/bin/sh
+# Measures the memory that the built program, $PROGRAM, takes for layouts on plans with tens of
+# millions of spaces. It needs GNU time, and is run by hand:
+#
+#   PROGRAM=$PWD/out/freerect slow/layout_memory.sh
+set -eu
+folder=$(mktemp -d)
+trap 'rm -r "$folder"' EXIT
+cd "$folder"
+
+# Takes the output's checksum and the arguments. The checksums are from a search that kept every
+# space in memory.
+expect_layout() {
+  expected=$1
+  shift
+  env time -o usage -f '%e %M' "$PROGRAM" "$@" > out
+  read -r seconds kibibytes < usage
+  megabytes=$((kibibytes * 1024 / 1000000))
+  echo "$*: $seconds s, $megabytes MB"
+  [ "$megabytes" -lt 1000 ] || { echo "that's 1 GB or more"; exit 1; }
+  [ "$(cksum < out | cut -d ' ' -f 1)" = "$expected" ] || { echo "the layout differs"; exit 1; }
+}
+
+# A field of 180 by 60 metres, in cm.
+echo "boundary 0,0 13789,11570 9932,16166 -3857,4596" > field
+expect_layout 3434496517 field --apart 0 --top 1
+expect_layout 27525234 field --apart 0 --top 300
+expect_layout 3232763165 field --size 113x172 --apart 2 --top 300
+
+# A diagonal band, as wide and as high as a boundary may be.
+echo "boundary 0,0 10000,0 20000,10000 20000,20000 10000,20000 0,10000" > band
+expect_layout 3226844119 band --apart 0 --top 1
+expect_layout 3583101961 band --apart 0 --top 300
+expect_layout 1871484424 band --size 113x172 --apart 2 --top 300
