@@ -32,3 +32,14 @@ echo "boundary 0,0 10000,0 20000,10000 20000,20000 10000,20000 0,10000" > band
 expect_layout 3226844119 band --apart 0 --top 1
 expect_layout 3583101961 band --apart 0 --top 300
 expect_layout 1871484424 band --size 113x172 --apart 2 --top 300
+
+# Other conditions, and panels so large that a few rows of them cut into millions of spaces.
+expect_layout 647677957 field --ratio 16:9 --apart 2 --margin 7 --top 300
+expect_layout 4083750685 band --ratio 1:1 --apart 5 --margin 30 --include 15000,12000 --top 300
+expect_layout 2489099638 band --size 500x500 --apart 2 --top 300
+
+# Thin diagonal obstacles leave tiny spaces, nearly all tied.
+echo "boundary 0,0 12000,0 12000,12000 0,12000" > stripes
+awk 'BEGIN { for (x = -12000; x < 12000; x += 4)
+  printf "obstacle %d,0 %d,12000 %d.1,12000\n", x, x + 12000, x + 12000 }' >> stripes
+expect_layout 4277533321 stripes --apart 1 --top 300

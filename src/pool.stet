@@ -14,12 +14,17 @@ import ./spaces { Sweep }
 // result only has to look into the batches near it.
 const batch_size = 256
 
-data Batch { spaces: List<Rect>, bounds: Rect, best: Placement }
+// That's about 10 million spaces, or 330 MB.
+const max_batches = 40_000
+
+type Batch { spaces: List<Rect>, bounds: Rect, best: Placement }
+  claim @spaces.size <= batch_size
 
 // It leaves out the spaces that have no room for a rectangle that the query allows.
 pub type Pool { pub readonly query: Query, batches: List<Batch> }
   claim not @query.is_centered
   claim every batch in @batches { batch.is_right(@query) }
+  claim every pub method { @batches.size <= max_batches }
 
 // Whether the rectangle is in one of the spaces.
 pub spec fn Pool.covers(self, rect: Rect) -> Bool {
@@ -36,6 +41,7 @@ pub spec fn is_unbeaten_in(placement: Placement, query: Query, space: Rect) -> B
 }
 
 fn Batch.of(placements: [Placement]) -> Batch {
+  proved require placements.size <= batch_size
   claim every space: Rect {
     result.spaces.has(space) == any placement in placements { placement.space == space }
   }
@@ -87,7 +93,7 @@ fn Pool.add(edit self, spaces: [Rect]) {
 
 pub fn Pool.new(grid: Grid, query: Query) -> Pool {
   proved require not query.is_centered
-  claim result.query == query
+  claim result.query == query and result.batches.size <= max_batches
   claim every rect: Rect {
     if query.fits_in(rect) {
       result.covers(rect) == grid.is_clear_around(rect, query.margin)
@@ -98,6 +104,8 @@ pub fn Pool.new(grid: Grid, query: Query) -> Pool {
 
   var pool = Pool { query, batches: [] }, sweep = Sweep(grid)
   while sweep.rows_done < grid.rows.size {
+    invariant pool.batches.size <= max_batches
+
     // The pool has only spaces, and has every one with room that the sweep has passed.
     invariant every space: Rect {
       if is_among(pool.batches, space) { grid.is_space_around(space, query.margin) }
