@@ -1,8 +1,8 @@
 // Lists a grid's spaces: the rectangles of clear cells that can't grow in any direction.
 //
 // A sweep goes up the grid, and keeps each column's height, which is how many clear cells in a row
-// end at the current one. A space is as tall as its shortest column, so it's found from that
-// column. A row takes time in proportion to its width.
+// end at the current one. A space is as tall as its shortest column, and is found where a shorter
+// one ends it on the right. A row takes time in proportion to its width.
 part proofs/spaces
 
 import ./geometry { Distance, Rect }
@@ -60,81 +60,14 @@ fn raise(edit heights: [Size], row: [Bool]) {
   }
 }
 
-spec fn is_run_start(heights: [Size], x: Int, start: Int) -> Bool {
-  0 <= start <= x < heights.size
-    and (every i in start..x { heights[i] > heights[x] })
-    and (start == 0 or heights[start - 1] <= heights[x])
-}
+// Whether any clear cell of a row has a blocked one above it.
+simd fn is_any_capped(row: [Bool], above: [Bool]) -> Bool {
+  require row.size == above.size
+  claim result == any x in 0..row.size { row[x] and not above[x] }
 
-// For each column, where the run of taller columns just left of it starts.
-fn run_starts(heights: [Size]) -> List<Size> {
-  claim result.size == heights.size
-  claim every x, start in result { is_run_start(heights, x, start) }
-
-  var starts = List.filled(heights.size, Size(0))
-  for x in 0..heights.size {
-    var start: Size = x
-    while start > 0 and heights[start - 1] > heights[x] {
-      // A taller column's own run is taller still, so the search can jump over all of it.
-      invariant start <= x and every i in start..x { heights[i] > heights[x] }
-
-      start = starts[start - 1]
-    }
-
-    starts[x] = start
-  }
-
-  starts
-}
-
-spec fn is_run_end(heights: [Size], x: Int, end: Int) -> Bool {
-  0 <= x < end <= heights.size
-    and (every i in x..end { heights[i] >= heights[x] })
-    and (end == heights.size or heights[end] < heights[x])
-}
-
-// For each column, the next shorter one, or the row's end.
-fn run_ends(heights: [Size]) -> List<Size> {
-  claim result.size == heights.size
-  claim every x, end in result { is_run_end(heights, x, end) }
-
-  var ends = List.filled(heights.size, Size(0))
-  for x in reverse 0..heights.size {
-    invariant every i in x..heights.size { is_run_end(heights, i, ends[i]) }
-
-    var end: Size = x + 1
-    while end < heights.size and heights[end] >= heights[x] {
-      invariant x < end <= heights.size and every i in x..end { heights[i] >= heights[x] }
-
-      end = ends[end]
-    }
-
-    ends[x] = end
-  }
-
-  ends
-}
-
-spec fn is_next_blocked(row: [Bool], x: Int, next: Int) -> Bool {
-  0 <= x <= next <= row.size
-    and (every i in x..next { row[i] })
-    and (next == row.size or not row[next])
-}
-
-// For each column, the first blocked cell of the row from there on, or the row's end.
-fn next_blocked(row: [Bool]) -> List<Size> {
-  claim result.size == row.size
-  claim every x, next in result { is_next_blocked(row, x, next) }
-
-  var found = List.filled(row.size, Size(0)), next = row.size
-  for x in reverse 0..row.size {
-    invariant is_next_blocked(row, x, next)
-
-    if not row[x] { next = x }
-    found[x] = next
-  }
-
-  found
+  var is_found = false
+  for x in 0..row.size { is_found = is_found | (row[x] & (not above[x])) }
+  is_found
 }
 
 fn spaces_under(grid: Grid, top: Size, heights: [Size]) -> List<Rect> {
@@ -142,31 +75,62 @@ fn spaces_under(grid: Grid, top: Size, heights: [Size]) -> List<Rect> {
   claim every rect in result { grid.is_space(rect) }
   claim every rect: Rect {
     if grid.is_space(rect) and rect.top == grid.frame.bottom + top { result.has(rect) }
-  } by {
-    has_reporter(grid, top, heights, rect)
   }
 
-  starts = run_starts(heights)
-  ends = run_ends(heights)
-  is_last_row = top == grid.rows.size
-  blocked_above = if is_last_row { List<Size>() } else { next_blocked(grid.rows[top]) }
+  above = if top < grid.rows.size { copy grid.rows[top] } else { List.filled(heights.size, false) }
+  if not is_any_capped(grid.rows[top - 1], above) { return [] }
 
-  var spaces = List<Rect>()
-  for x, height in heights {
+  proof spaces_are_plateaus(grid, top, heights, above)
+  capped_plateaus(heights, above, grid.frame.left, grid.frame.bottom + top)
+}
+
+// The widest rectangles that hang from `top` within the columns, and can't move it up. The first
+// column is at `left`.
+fn capped_plateaus(heights: [Size], above: [Bool], left: Int, top: Int) -> List<Rect> {
+  require above.size == heights.size
+  claim every rect: Rect {
+    result.has(rect) == is_capped_plateau(heights, above, left, top, rect)
+  }
+
+  // For each column so far, `starts` has where the run of those that are at least as tall starts.
+  var found = List<Rect>(), starts = List.filled(heights.size, Size(0)), last_capped = -1
+  for x in 0..heights.size + 1 {
+    invariant starts.size == heights.size
+    invariant every i in 0..min(x, heights.size) { is_run_start(heights, i, starts[i]) }
+    invariant is_last_blocked(above, min(x, heights.size), last_capped)
     invariant every rect: Rect {
-      every i in 0..x {
-        if reports(grid, top, heights, i, rect) { spaces.has(rect) }
+      found.has(rect)
+        == (is_capped_plateau(heights, above, left, top, rect) and rect.right < left + x)
+    }
+
+    // The frame's side ends every run.
+    height = if x < heights.size { heights[x] } else { 0 }
+    var start: Size = x
+    while start > 0 and heights[start - 1] >= height {
+      invariant start <= x
+      invariant every i in start..x {
+        heights[i] >= height and (start == 0 or heights[i] > heights[start - 1])
+      }
+
+      invariant every rect: Rect {
+        found.has(rect)
+          == (is_capped_plateau(heights, above, left, top, rect)
+            and (rect.right < left + x or (rect.right == left + x and rect.left >= left + start)))
+      }
+
+      proof plateau_is_run(heights, start - 1, starts[start - 1], x)
+      run_height = heights[start - 1]
+      start = starts[start - 1]
+      if run_height > height and last_capped >= start {
+        found.push(Rect { left: left + start, bottom: top - run_height, right: left + x, top })
       }
     }
 
-    (left, right) = (starts[x], ends[x])
-
-    // If a space has several shortest columns, only the first of them reports it.
-    if height == 0 or (left > 0 and heights[left - 1] == height) { continue }
-    if is_last_row or blocked_above[left] < right {
-      spaces.push(grid.rect_at(left, top - height, right, top))
+    if x < heights.size {
+      starts[x] = start
+      if not above[x] { last_capped = x }
     }
   }
 
-  spaces
+  found
 }

@@ -28,21 +28,49 @@ proof fn space_by_heights(
     == (is_plateau(heights, left, right, top - bottom) and is_capped(grid, top, left, right))
 }
 
-// Whether `rect` is a space that ends at this row, and x is the first of its shortest columns.
-spec fn reports(grid: Grid, top: Int, heights: [Size], x: Int, rect: Rect) -> Bool {
-  (left, right) = (rect.left - grid.frame.left, rect.right - grid.frame.left)
-  rect.top == grid.frame.bottom + top
-    and is_plateau(heights, left, right, rect.top - rect.bottom)
-    and is_capped(grid, top, left, right)
-    and left <= x < right
-    and heights[x] == rect.top - rect.bottom
-    and every i in left..x { heights[i] > heights[x] }
+spec fn is_capped_plateau(heights: [Size], above: [Bool], left: Int, top: Int, rect: Rect) -> Bool {
+  above.size == heights.size
+    and rect.top == top
+    and is_plateau(heights, rect.left - left, rect.right - left, top - rect.bottom)
+    and any x in rect.left - left..rect.right - left { not above[x] }
 }
 
-proof fn has_reporter(grid: Grid, top: Int, heights: [Size], rect: Rect) {
-  require are_heights(heights, grid, top), grid.is_space(rect), rect.top == grid.frame.bottom + top
-  claim any x in 0..heights.size { reports(grid, top, heights, x, rect) }
+proof fn spaces_are_plateaus(grid: Grid, top: Int, heights: [Size], above: [Bool]) {
+  require are_heights(heights, grid, top), above.size == heights.size
+  require every x, is_clear in above { is_clear == (top < grid.rows.size and grid.rows[top][x]) }
 
-  (left, right) = (rect.left - grid.frame.left, rect.right - grid.frame.left)
-  space_by_heights(grid, top, heights, left, rect.bottom - grid.frame.bottom, right)
+  (x, y) = (grid.frame.left, grid.frame.bottom)
+  claim every rect: Rect {
+    is_capped_plateau(heights, above, x, y + top, rect)
+      == (grid.is_space(rect) and rect.top == y + top)
+  } by {
+    if rect.top == y + top {
+      space_by_heights(grid, top, heights, rect.left - x, rect.bottom - y, rect.right - x)
+    }
+  }
+}
+
+spec fn is_run_start(heights: [Size], x: Int, start: Int) -> Bool {
+  0 <= start <= x < heights.size
+    and (every i in start..x { heights[i] >= heights[x] })
+    and (start == 0 or heights[start - 1] < heights[x])
+}
+
+// Whether `last` is the last blocked cell of the row before `end`, or -1 if there's none.
+spec fn is_last_blocked(row: [Bool], end: Int, last: Int) -> Bool {
+  -1 <= last < end <= row.size
+    and (every i in last + 1..end { row[i] })
+    and (last == -1 or not row[last])
+}
+
+// If only taller columns come between x and `right`, a plateau that ends there and starts in x's
+// run has all of that run, and x's height.
+proof fn plateau_is_run(heights: [Size], x: Int, start: Int, right: Int) {
+  require is_run_start(heights, x, start), x < right <= heights.size
+  require every i in x + 1..right { heights[i] > heights[x] }
+  claim every left in start..x + 1 {
+    every height: Int {
+      if is_plateau(heights, left, right, height) { left == start and height == heights[x] }
+    }
+  }
 }
