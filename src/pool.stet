@@ -209,6 +209,14 @@ fn outermost(take parts: List<Rect>, side: Side) -> List<Rect> {
   kept
 }
 
+fn outer_parts(spaces: [Rect], zone: Rect, side: Side) -> List<Rect> {
+  claim every rect: Rect {
+    (any part in result { part.holds(rect) }) == is_left_over(spaces, zone, side, rect)
+  }
+
+  outermost(spaces.filter_map(space => part_beyond(space, zone, side)), side)
+}
+
 // Takes out the spaces that touch a zone, and returns them.
 fn Pool.take_touching(edit self, zone: Rect) -> List<Rect> {
   claim @query == old @query
@@ -246,6 +254,10 @@ fn Pool.take_touching(edit self, zone: Rect) -> List<Rect> {
   touching
 }
 
+// A result can cut millions of spaces, and nearly all their parts are inside others. Thinning those
+// out a group at a time takes less time and memory than sorting them all.
+const group_size = 65_536
+
 // Puts back what's left of some spaces past one side of a zone.
 fn Pool.add_parts(edit self, spaces: [Rect], zone: Rect, side: Side) {
   claim @query == old @query
@@ -255,7 +267,19 @@ fn Pool.add_parts(edit self, spaces: [Rect], zone: Rect, side: Side) {
     }
   }
 
-  @add(outermost(spaces.filter_map(space => part_beyond(space, zone, side)), side))
+  var parts = List<Rect>(), start = 0
+  while start < spaces.size {
+    invariant 0 <= start <= spaces.size
+    invariant every rect: Rect {
+      (any part in parts { part.holds(rect) }) == is_left_over(spaces[..start], zone, side, rect)
+    }
+
+    end = min(start + group_size, spaces.size)
+    parts.append(outer_parts(spaces[start..end], zone, side))
+    start = end
+  }
+
+  @add(outermost(parts, side))
 }
 
 // Takes out a rectangle, and all that's less than `gap` from it.
