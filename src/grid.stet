@@ -1,7 +1,7 @@
 // Finds the wholly clear cells of a plan, by scanning each shape a row at a time.
 part proofs/grid
 
-import ./geometry { Point, Rect, cell_size, round_down, round_up }
+import ./geometry { Distance, Point, Rect, cell_size, round_down, round_up }
 import ./plan { Plan, parts_respect }
 import ./polygon { Edge, Polygon, Position, edges_give_position, position_among }
 
@@ -91,6 +91,81 @@ pub fn Grid.block(edit self, y: Int, from: Int, to: Int) {
   end = min(to, @frame.right) - @frame.left
   if @frame.bottom <= y < @frame.top and start < end {
     @rows[y - @frame.bottom][start..end].fill(false)
+  }
+}
+
+pub fn Grid.block_rect(edit self, zone: Rect) {
+  claim every rect: Rect {
+    @is_clear(rect) == ((old self).is_clear(rect) and rect.is_apart_from(zone, 0))
+  }
+
+  for y in zone.bottom..zone.top {
+    invariant @frame == old @frame
+    invariant every cell: Rect {
+      @has_clear(cell)
+        == ((old self).has_clear(cell) and not (cell.bottom < y and zone.holds(cell)))
+    }
+
+    @block(y, zone.left, zone.right)
+  }
+
+  proof zone_is_blocked(old self, self, zone)
+}
+
+// Blocks the cells within a margin of a blocked one, or of the frame.
+pub fn Grid.block_margin(edit self, margin: Distance) {
+  claim every rect: Rect { @is_clear(rect) == (old self).is_clear_around(rect, margin) }
+
+  if margin == 0 { return }
+
+  // For each column, its last blocked row. A row is changed once all of its margin has been read.
+  var floors = List.filled(@frame.width(), -1)
+  for y in 0..@rows.size + margin {
+    invariant @frame == old @frame and floors.size == @frame.right - @frame.left
+    invariant every x, floor in floors { (old self).is_floor(x, y, floor) }
+    invariant every j in max(y - margin, 0)..@rows.size { @rows[j] == (old @rows)[j] }
+    invariant every j in 0..y - margin {
+      every x in 0..floors.size { @rows[j][x] == (old self).has_margin_at(x, j, margin) }
+    }
+
+    if y < @rows.size { note_blocked(edit floors, @rows[y], y) } else { floors.fill(y) }
+    if y >= margin {
+      proof floors_give_margin(old self, floors, y, margin)
+      mark_above(edit @rows[y - margin], floors, y - 2 * margin, margin)
+    }
+  }
+
+  proof cells_give_margin(old self, self, margin)
+}
+
+fn note_blocked(edit floors: [Int], row: [Bool], y: Int) {
+  require row.size == floors.size
+  claim every x in 0..floors.size {
+    floors[x] == if row[x] { (old floors)[x] } else { y }
+  }
+
+  for x in 0..floors.size {
+    floors[x] = if row[x] { floors[x] } else { y }
+  }
+}
+
+// Leaves a cell clear if all the floors within a margin of its column are below `bottom`.
+fn mark_above(edit row: [Bool], floors: [Int], bottom: Int, margin: Distance) {
+  require row.size == floors.size
+  claim every x in 0..row.size {
+    row[x] == are_below(floors, x - margin, x + margin + 1, bottom)
+  }
+
+  var start = 0
+  for x in 0..row.size + margin {
+    invariant start <= x and (start == x or are_below(floors, start, x, bottom))
+    invariant start == 0 or start > floors.size or floors[start - 1] >= bottom
+    invariant every i in 0..x - margin {
+      row[i] == are_below(floors, i - margin, i + margin + 1, bottom)
+    }
+
+    if x >= floors.size or floors[x] >= bottom { start = x + 1 }
+    if x >= margin { row[x - margin] = start <= x - 2 * margin }
   }
 }
 

@@ -4,11 +4,12 @@ import ./plan_file
 import ./samples { any_plan, any_rough_plan, any_site, reach, rect }
 import ./survey { Survey }
 
-// Draws a plan's cells with the top row first, and # for each blocked one.
-fn picture(plan_text: Str) -> List<Text> {
-  rows = Grid.of(plan_file.read(plan_text)).rows.reversed()
-  rows.map(row => row.map(is_clear => if is_clear { "." } else { "#" }).join(""))
+// Draws the cells with the top row first, and # for each blocked one.
+fn Grid.picture(self) -> List<Text> {
+  @rows.reversed().map(row => row.map(is_clear => if is_clear { "." } else { "#" }).join(""))
 }
+
+fn picture(plan_text: Str) -> List<Text> { Grid.of(plan_file.read(plan_text)).picture() }
 
 const box = "boundary 0,0 5,0 5,3 0,3\n"
 
@@ -25,6 +26,22 @@ test "an obstacle blocks a cell however little of it it covers" {
 test "a point blocks every cell that it touches" {
   expect picture(box + "point 0.5,0.5\npoint 3,2") == ["..##.", "..##.", "#...."]
   expect picture(box + "point 1,0.5\npoint 5,3\npoint 9,9") == ["....#", ".....", "##..."]
+}
+
+test "a blocked rectangle may reach past the frame" {
+  var grid = Grid.all_clear(rect(0, 0, 5, 3))
+  grid.block_rect(rect(3, -9, 9, 2))
+  expect grid.picture() == [".....", "...##", "...##"]
+}
+
+test "a margin is blocked along the frame, and all around a blocked cell" {
+  var grid = Grid.all_clear(rect(0, 0, 8, 5))
+  grid.block(1, 4, 5)
+  grid.block_margin(1)
+  expect grid.picture() == ["########", "#......#", "#..###.#", "#..###.#", "########"]
+
+  grid.block_margin(each(2, 20_000))
+  expect grid.picture().all(row => row == "########")
 }
 
 test "overlapping obstacles don't cancel out" {

@@ -272,3 +272,69 @@ proof fn spaces_agree_around(grid: Grid, plan: Plan, rect: Rect, margin: Int) {
         and grid.is_clear_around(Rect { ..rect, top: rect.top + 1 }, margin))
   }
 }
+
+proof fn zone_is_blocked(before: Grid, after: Grid, zone: Rect) {
+  require after.frame == before.frame
+  require every cell: Rect {
+    after.has_clear(cell) == (before.has_clear(cell) and not zone.holds(cell))
+  }
+
+  claim every rect: Rect {
+    after.is_clear(rect) == (before.is_clear(rect) and rect.is_apart_from(zone, 0))
+  } by {
+    (x, y) = (max(rect.left, zone.left), max(rect.bottom, zone.bottom))
+    prove if after.is_clear(rect) and not rect.is_apart_from(zone, 0) {
+      after.has_clear(Rect { left: x, bottom: y, right: x + 1, top: y + 1 })
+    }
+  }
+
+  (left, bottom) = (before.frame.left, before.frame.bottom)
+  prove every y in 0..before.rows.size {
+    every x in 0..before.frame.right - left {
+      after.rows[y][x]
+        == (before.rows[y][x]
+          and not (zone.left <= left + x < zone.right and zone.bottom <= bottom + y < zone.top))
+    }
+  } by {
+    cell = Rect { left: left + x, bottom: bottom + y, right: left + x + 1, top: bottom + y + 1 }
+    prove after.has_clear(cell) == (before.has_clear(cell) and not zone.holds(cell))
+  }
+}
+
+spec fn Grid.is_clear_cell(self, x: Int, y: Int) -> Bool {
+  0 <= y < @rows.size and 0 <= x < @frame.right - @frame.left and @rows[y][x]
+}
+
+// Whether `floor` is the last row below `top` that's blocked in a column, or outside the frame.
+spec fn Grid.is_floor(self, x: Int, top: Int, floor: Int) -> Bool {
+  floor < top
+    and not @is_clear_cell(x, floor)
+    and every y in floor + 1..top { @is_clear_cell(x, y) }
+}
+
+spec fn are_below(floors: [Int], from: Int, to: Int, bottom: Int) -> Bool {
+  0 <= from and to <= floors.size and every x in from..to { floors[x] < bottom }
+}
+
+spec fn Grid.has_margin_at(self, x: Int, y: Int, margin: Int) -> Bool {
+  @is_clear_at(x - margin, y - margin, x + margin + 1, y + margin + 1)
+}
+
+proof fn floors_give_margin(grid: Grid, floors: [Int], y: Int, margin: Int) {
+  require margin >= 0, floors.size == grid.frame.right - grid.frame.left
+  require every x, floor in floors { grid.is_floor(x, y + 1, floor) }
+  claim every x in 0..floors.size {
+    are_below(floors, x - margin, x + margin + 1, y - 2 * margin)
+      == grid.has_margin_at(x, y - margin, margin)
+  }
+}
+
+// A rectangle keeps a margin just when each of its cells does.
+proof fn cells_give_margin(before: Grid, after: Grid, margin: Int) {
+  require margin >= 0, after.frame == before.frame
+  require every y, row in after.rows {
+    every x, is_clear in row { is_clear == before.has_margin_at(x, y, margin) }
+  }
+
+  claim every rect: Rect { after.is_clear(rect) == before.is_clear_around(rect, margin) }
+}
