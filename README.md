@@ -92,7 +92,13 @@ With `--apart`, each result is the best rectangle that's at least GAP from all t
 - `--include` binds only result 1, so later ones may be larger or lower.
 - Each result's space and stops are those at the time it's placed. Only the rectangle is taken, and the rest of its space stays free.
 - Laying out 300 panels on a plan 4,000 across takes a few seconds at most. With tens of thousands, the time grows with the square of their number.
-- A layout keeps all the plan's spaces in memory. That's usually little, but a wide diagonal band has millions: it took 370 MB at 4,000 across, and 9 GB and 45 seconds at 20,000.
+- A layout keeps up to about 10 million of the plan's spaces in memory, and searches the plan again if it uses them up. Most plans have far fewer, but a large slanted one has more. These figures are for 300 results, with or without `--size 113x172 --apart 2`. Panels that cover such a plan need many searches, and can take a minute or more.
+
+  | Plan | Memory | Time |
+  |-|-|-|
+  | A diagonal band, 4,000 across | 180 MB | 1 to 2 s |
+  | A slanted field of 18,000 by 6,000 | 640 MB | 5 to 6 s |
+  | A diagonal band, 20,000 across | 750 MB | 5 to 6 s |
 
 ## Plans
 A plan comes from a file or standard input. It has one `boundary`, and any number of `obstacle` and `point` lines, each with an optional name before a colon. A line that begins with a number continues the one above, and `#` starts a comment.

@@ -4,9 +4,9 @@ part proofs/layout
 import ./geometry { Distance, Rect, Side }
 import ./grid { Grid, margins_agree }
 import ./plan { Plan }
-import ./pool { Pool, is_unbeaten_in, larger_beats }
+import ./pool { Capacity, Pool, is_unbeaten_in, larger_beats, max_batches }
 import ./query { Query }
-import ./search { Count, Placement, best_placements }
+import ./search { Count, Placement }
 
 // Each placement has the space that it had when it was placed.
 pub data Layout { placements: List<Placement>, has_room_for_more: Bool }
@@ -54,7 +54,53 @@ pub spec fn spacing_after(earlier: [Placement], query: Query, gap: Distance) -> 
   Spacing { margin: query.margin, gap, earlier }
 }
 
-pub fn place_all(plan: Plan, query: Query, gap: Distance, count: Count) -> Layout {
+fn Spacing.free_cells(self, plan: Plan) -> Grid {
+  claim every rect: Rect { result.is_clear(rect) == @is_free(plan, rect) }
+
+  var grid = Grid.of(plan)
+  proof margins_agree(grid, plan, @margin)
+  grid.block_margin(@margin)
+  for index, placement in @earlier {
+    invariant every rect: Rect {
+      grid.is_clear(rect) == Spacing { ..self, earlier: @earlier[..index] }.is_free(plan, rect)
+    }
+
+    grid.block_rect(placement.rect.padded(@gap))
+  }
+
+  grid
+}
+
+// Returns a pool for the later results, and the first result. The grid isn't kept, since a pool
+// needs about as much memory again while a large result cuts it.
+fn begin(plan: Plan, query: Query, spacing: Spacing, capacity: Capacity) -> (Pool, Placement?) {
+  proved require not query.is_centered, spacing.earlier.size == 0
+  claim result.0.query == Query { ..query, include: none } and is_pool_for(result.0, plan, spacing)
+  claim comes_next(result.1, plan, query, spacing)
+
+  grid = spacing.free_cells(plan)
+
+  // Only the first result has to include the point.
+  pool = Pool(grid, Query { ..query, include: none }, capacity)
+  if query.include is none {
+    first = pool.best()
+    proof best_comes_next(first, pool, plan, query, spacing)
+    return (pool, first)
+  }
+
+  at_point = Pool(grid, query, capacity: 1)
+  first = at_point.best()
+  proof best_comes_next(first, at_point, plan, query, spacing)
+  (pool, first)
+}
+
+pub fn place_all(
+  plan: Plan,
+  query: Query,
+  gap: Distance,
+  count: Count,
+  capacity: Capacity = max_batches,
+) -> Layout {
   proved require not query.is_centered
   claim every index, placement in result.placements {
     spacing_after(result.placements[..index], query, gap).has_next(plan, query, placement)
@@ -67,16 +113,12 @@ pub fn place_all(plan: Plan, query: Query, gap: Distance, count: Count) -> Layou
   claim result.placements.size == count
     or (result.placements.size < count and not result.has_room_for_more)
 
-  grid = Grid.of(plan)
-  proof margins_agree(grid, plan, query.margin)
-  var placements = List<Placement>(), next = best_placements(grid, query, 1).first()
-
-  // Only the first result has to include the point.
-  var pool = Pool(grid, Query { ..query, include: none })
+  var (pool, next) = begin(plan, query, Spacing { margin: query.margin, gap }, capacity)
+  var placements = List<Placement>()
   while placements.size < count and next is some(placement) {
     invariant placements.size <= count and pool.query == Query { ..query, include: none }
 
-    // The pool covers just what the results so far have left free, so its best comes next.
+    // The pool accounts for just what the results so far have left free, so its best comes next.
     invariant is_pool_for(pool, plan, spacing_after(placements, query, gap))
     invariant comes_next(next, plan, query, spacing_after(placements, query, gap))
     invariant every index, done in placements {
@@ -84,9 +126,11 @@ pub fn place_all(plan: Plan, query: Query, gap: Distance, count: Count) -> Layou
     }
 
     placements.push(placement)
+    spacing = Spacing { margin: query.margin, gap, earlier: placements }
     pool.remove(placement.rect, gap)
+    if pool.needs_filling() { pool.fill(spacing.free_cells(plan)) }
     next = pool.best()
-    proof best_comes_next(next, pool, plan, query, spacing_after(placements, query, gap))
+    proof best_comes_next(next, pool, plan, query, spacing)
   }
 
   Layout { placements, has_room_for_more: next is not none }

@@ -47,12 +47,15 @@ type Few = Int where 1 <= it <= 30
 type Small = Int where 0 <= it <= 2
 type Part = Int where 1 <= it <= 4
 
-test "a layout is the model's" (
+type Batches = Int where 2 <= it <= 12
+
+test "a layout is the model's, however few spaces it keeps" (
   dents: u8,
   count: Few,
   gap: Small,
   margin: Small,
   parts: (Part, Part),
+  few_batches: Batches,
 ) {
   site = any_site()
   plan = any_rough_plan(site, dents)
@@ -68,9 +71,11 @@ test "a layout is the model's" (
       Query { ..plain, ratio, min_size: size },
     ] {
       expected = model.layout(clear, query, gap, count + 1)
-      layout = place_all(plan, query, gap, count)
-      expect layout.placements == expected.first_items(count)
-      expect layout.has_room_for_more == (expected.size > count)
+      for capacity in [max_batches, 1, Int(few_batches)] {
+        layout = place_all(plan, query, gap, count, capacity)
+        expect layout.placements == expected.first_items(count)
+        expect layout.has_room_for_more == (expected.size > count)
+      }
     }
   }
 }

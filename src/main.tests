@@ -379,6 +379,39 @@ test "--include binds only a layout's first result" with scenarios {
   })
 }
 
+test "a layout on a slanted band takes the two large squares first" with scenarios {
+  expected = printed("""
+    1. 1200 x 1200, area 1440000, from 0,0 to 1200,1200
+       left:   boundary (line 1)
+       right:  boundary (line 1)
+       bottom: boundary (line 1)
+       top:    boundary (line 1)
+    2. 1200 x 1200, area 1440000, from 1200,1200 to 2400,2400
+       left:   boundary (line 1)
+       right:  boundary (line 1)
+       bottom: boundary (line 1)
+       top:    boundary (line 1)
+    3. 600 x 600, area 360000, from 1200,600 to 1800,1200
+       left:   result 1
+       right:  boundary (line 1)
+       bottom: boundary (line 1)
+       top:    result 2
+    4. 600 x 600, area 360000, from 600,1200 to 1200,1800
+       left:   boundary (line 1)
+       right:  result 2
+       bottom: result 1
+       top:    boundary (line 1)
+    Placed 4, total area 3600000. More would fit.
+    """)
+
+  with_tool(() => {
+    expect run_command(
+      "--apart 0 --top 4",
+      input: "boundary 0,0 1200,0 2400,1200 2400,2400 1200,2400 0,1200\n",
+    ) == expected
+  })
+}
+
 test "a layout has five results by default, and never more than fit" with scenarios {
   with_tool(() => {
     expect run_command("--size 5x2 --apart 0", input: square_room).stdout

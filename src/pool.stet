@@ -1,27 +1,38 @@
 // The spaces that are still free, while a layout takes one rectangle after another out of them.
 //
-// Sweeping the grid again for each result would be far too slow. So the spaces are found once, and
-// those that a result cuts into are replaced by their parts on each side of it.
+// Sweeping the grid again for each result would be far too slow. So the spaces are kept, and those
+// that a result cuts into are replaced by their parts on each side of it.
+//
+// A slanted plan can have too many to keep, so the worst are dropped. No part of a space gives more
+// than the whole did, so they aren't missed until all the better ones are used up. Only then is the
+// pool filled again.
 part proofs/pool
 
 import ./geometry { Distance, Rect, Side }
 import ./grid { Grid }
 import ./query { Query }
-import ./search { Placement, placements_in, space_around }
+import ./search { Placement, order_is_total, placements_in, space_around }
 import ./spaces { Sweep }
 
-// A long slanted plan has millions of spaces. They're kept in batches of neighbors, so that a
-// result only has to look into the batches near it.
+// Spaces are kept in batches of neighbors, so that a result only has to look into those near it.
 const batch_size = 256
 
 // That's about 10 million spaces, or 330 MB.
-const max_batches = 40_000
+pub const max_batches = 40_000
+
+// How many batches a pool keeps. It changes the time and the memory, but never an answer.
+pub type Capacity = Int where 1 <= it <= max_batches
 
 type Batch { spaces: List<Rect>, bounds: Rect, best: Placement }
   claim @spaces.size <= batch_size
 
 // It leaves out the spaces that have no room for a rectangle that the query allows.
-pub type Pool { pub readonly query: Query, batches: List<Batch> }
+pub type Pool {
+  pub readonly query: Query,
+  capacity: Capacity,
+  batches: List<Batch>,
+  best_dropped: Placement?,
+}
   claim not @query.is_centered
   claim every batch in @batches { batch.is_right(@query) }
   claim every pub method { @batches.size <= max_batches }
@@ -30,6 +41,14 @@ pub type Pool { pub readonly query: Query, batches: List<Batch> }
 pub spec fn Pool.covers(self, rect: Rect) -> Bool {
   any space: Rect { is_among(@batches, space) and space.holds(rect) }
 }
+
+// Whether it's covered, or is so poor that it may have been dropped.
+pub spec fn Pool.accounts_for(self, rect: Rect) -> Bool {
+  @covers(rect) or may_drop(@best_dropped, @query, rect)
+}
+
+// Whether the best that's kept is at least as good as all that was dropped.
+pub spec fn Pool.holds_best(self) -> Bool { has_as_good(@batches, @best_dropped) }
 
 // Whether the space gives nothing better than this placement.
 pub spec fn is_unbeaten_in(placement: Placement, query: Query, space: Rect) -> Bool {
@@ -69,7 +88,7 @@ fn Batch.touches(self, zone: Rect) -> Bool {
 }
 
 fn Pool.add(edit self, spaces: [Rect]) {
-  claim @query == old @query
+  claim @query == old @query and @best_dropped == old @best_dropped
   claim every space: Rect {
     is_among(@batches, space)
       == (is_among(old @batches, space) or (spaces.has(space) and @query.fits_in(space)))
@@ -91,48 +110,155 @@ fn Pool.add(edit self, spaces: [Rect]) {
   }
 }
 
-pub fn Pool.new(grid: Grid, query: Query) -> Pool {
-  proved require not query.is_centered
-  claim result.query == query and result.batches.size <= max_batches
-  claim every rect: Rect {
-    if query.fits_in(rect) {
-      result.covers(rect) == grid.is_clear_around(rect, query.margin)
-    }
-  } by {
-    spaces_cover(result, grid, rect)
+fn put_best_first(edit batches: List<Batch>) {
+  claim is_permutation(batches, old batches)
+  claim every j in 0..batches.size {
+    every i in 0..j { is_as_good(batches[i].best, batches[j].best) }
   }
 
-  var pool = Pool { query, batches: [] }, sweep = Sweep(grid)
-  while sweep.rows_done < grid.rows.size {
-    invariant pool.batches.size <= max_batches
+  batches.sort_by(batch => batch.best.rank())
+  prove every j in 0..batches.size {
+    every i in 0..j { is_as_good(batches[i].best, batches[j].best) }
+  } by {
+    order_is_total(batches[i].best.rect, batches[j].best.rect)
+    prove batches[i].best.rank() <= batches[j].best.rank()
+  }
+}
 
-    // The pool has only spaces, and has every one with room that the sweep has passed.
+// Drops the worst batches if there are too many, and an eighth more so that it seldom has to sort.
+fn Pool.trim(edit self) {
+  claim @query == old @query and @batches.size <= @capacity
+  claim if (old self).holds_best() { @holds_best() }
+  claim every space: Rect {
+    if is_among(@batches, space) { is_among(old @batches, space) }
+  }
+
+  claim every space: Rect {
+    if (old self).has_met(space) { @has_met(space) }
+  }
+
+  if @batches.size <= @capacity { return }
+
+  put_best_first(edit @batches)
+  kept = @capacity - @capacity / 8
+  best = @batches[kept].best
+  if @best_dropped is not some(earlier) or best.rank() < earlier.rank() { @best_dropped = best }
+  proof worst_can_go(old @batches, @batches, kept, @query, old @best_dropped, @best_dropped)
+  @batches.truncate(kept)
+}
+
+fn gives_better(space: Rect, query: Query, other: Placement) -> Bool {
+  proved require not query.is_centered
+  claim result or is_unbeaten_in(other, query, space)
+
+  rect = query.fit(space) else return false
+  proof order_is_total(rect, other.rect)
+  Placement { rect, space }.rank() < other.rank()
+}
+
+// Leaves out the spaces that give nothing better than what was dropped.
+fn Pool.worth_keeping(self, take spaces: List<Rect>) -> List<Rect> {
+  claim every space in result { (old spaces).has(space) }
+  claim every space in old spaces { result.has(space) or may_drop(@best_dropped, @query, space) }
+
+  dropped = @best_dropped else return spaces
+  var kept = List<Rect>()
+  kept.reserve(spaces.size)
+  for index, space in spaces {
+    invariant every done in spaces[..index] {
+      kept.has(done) or is_unbeaten_in(dropped, @query, done)
+    }
+
+    if gives_better(space, @query, dropped) { kept.push(space) }
+  }
+
+  kept
+}
+
+fn Pool.offer(edit self, take spaces: List<Rect>) {
+  claim @query == old @query and @batches.size <= @capacity
+  claim if (old self).holds_best() { @holds_best() }
+  claim every space: Rect {
+    if is_among(@batches, space) { is_among(old @batches, space) or (old spaces).has(space) }
+  }
+
+  claim every space: Rect {
+    if (old self).has_met(space) or ((old spaces).has(space) and @query.fits_in(space)) {
+      @has_met(space)
+    }
+  }
+
+  @add(@worth_keeping(spaces))
+  @trim()
+}
+
+// Starts again from the grid's spaces. Any margin has to be blocked in the grid already.
+pub fn Pool.fill(edit self, grid: Grid) {
+  claim @query == old @query and @holds_best()
+  claim every rect: Rect {
+    if @covers(rect) { grid.is_clear(rect) }
+  }
+
+  claim every rect: Rect {
+    if @query.fits_in(rect) and grid.is_clear(rect) { @accounts_for(rect) }
+  } by {
+    spaces_cover(self, grid, rect)
+  }
+
+  @batches.clear()
+  @best_dropped = none
+  var sweep = Sweep(grid)
+  while sweep.rows_done < grid.rows.size {
+    invariant @query == old @query and @batches.size <= max_batches and @holds_best()
+
+    // The pool has only spaces, and has kept or dropped every one with room that the sweep passed.
     invariant every space: Rect {
-      if is_among(pool.batches, space) { grid.is_space_around(space, query.margin) }
+      if is_among(@batches, space) { grid.is_space(space) }
     }
 
     invariant every space: Rect {
-      if grid.is_space_around(space, query.margin)
-          and query.fits_in(space)
-          and space.top + query.margin <= grid.frame.bottom + sweep.rows_done {
-        is_among(pool.batches, space)
+      if grid.is_space(space)
+          and @query.fits_in(space)
+          and space.top <= grid.frame.bottom + sweep.rows_done {
+        @has_met(space)
       }
     }
 
-    pool.add(sweep.advance(grid, query.margin))
+    @offer(sweep.advance(grid, 0))
+  }
+}
+
+pub fn Pool.new(grid: Grid, query: Query, capacity: Capacity = max_batches) -> Pool {
+  proved require not query.is_centered
+  claim result.query == query and result.batches.size <= max_batches and result.holds_best()
+  claim every rect: Rect {
+    if result.covers(rect) { grid.is_clear(rect) }
   }
 
+  claim every rect: Rect {
+    if query.fits_in(rect) and grid.is_clear(rect) { result.accounts_for(rect) }
+  }
+
+  var pool = Pool { query, capacity, batches: [], best_dropped: none }
+  pool.fill(grid)
   pool
+}
+
+pub fn Pool.needs_filling(self) -> Bool {
+  claim result == not @holds_best()
+
+  @best_dropped is some(dropped) and @batches.all(batch => dropped.rank() < batch.best.rank())
 }
 
 // The best rectangle that's left, in the best of the spaces that give it.
 pub fn Pool.best(self) -> Placement? {
+  proved require @holds_best()
   claim if result is some(best) {
     @covers(best.space) and @query.is_best_in(best.space, best.rect)
   }
 
   claim every space: Rect {
-    if @covers(space) and @query.fits_in(space) {
+    if @accounts_for(space) and @query.fits_in(space) {
       result is some(best) and is_unbeaten_in(best, @query, space)
     }
   } by {
@@ -256,7 +382,7 @@ fn Pool.take_touching(edit self, zone: Rect) -> List<Rect> {
 
 // A result can cut millions of spaces, and nearly all their parts are inside others. Thinning those
 // out a group at a time takes less time and memory than sorting them all.
-const group_size = 65_536
+const group_size = 16_384
 
 // Puts back what's left of some spaces past one side of a zone.
 fn Pool.add_parts(edit self, spaces: [Rect], zone: Rect, side: Side) {
@@ -282,9 +408,8 @@ fn Pool.add_parts(edit self, spaces: [Rect], zone: Rect, side: Side) {
   @add(outermost(parts, side))
 }
 
-// Takes out a rectangle, and all that's less than `gap` from it.
-pub fn Pool.remove(edit self, taken: Rect, gap: Distance) {
-  claim @query == old @query
+fn Pool.cut(edit self, taken: Rect, gap: Distance) {
+  claim @query == old @query and @best_dropped == old @best_dropped
   claim every rect: Rect {
     if @query.fits_in(rect) {
       @covers(rect) == ((old self).covers(rect) and rect.is_apart_from(taken, gap))
@@ -299,4 +424,25 @@ pub fn Pool.remove(edit self, taken: Rect, gap: Distance) {
   @add_parts(near, zone, :right)
   @add_parts(near, zone, :bottom)
   @add_parts(near, zone, :top)
+}
+
+// Takes out a rectangle, and all that's less than `gap` from it.
+pub fn Pool.remove(edit self, taken: Rect, gap: Distance) {
+  claim @query == old @query
+  claim every rect: Rect {
+    if @query.fits_in(rect) and @covers(rect) {
+      (old self).covers(rect) and rect.is_apart_from(taken, gap)
+    }
+  }
+
+  claim every rect: Rect {
+    if @query.fits_in(rect) and (old self).accounts_for(rect) and rect.is_apart_from(taken, gap) {
+      @accounts_for(rect)
+    }
+  } by {
+    larger_beats(rect)
+  }
+
+  @cut(taken, gap)
+  @trim()
 }

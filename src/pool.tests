@@ -39,6 +39,21 @@ test "a row with more spaces than a batch holds loses none" {
   expect pool.best() is none
 }
 
+test "a full pool drops its worst spaces, and needs filling once the better ones are gone" {
+  var grid = Grid.all_clear(rect(0, 0, 3, 5))
+  for (y, from) in [(0, 1), (1, 0), (3, 0), (4, 2)] { grid.block(y, from, 3) }
+
+  var pool = Pool(grid, Query {}, capacity: 2)
+  expect pool.spaces() == Set.of([rect(0, 2, 3, 3), rect(0, 4, 2, 5)])
+
+  pool.remove(rect(0, 2, 3, 3), 0)
+  expect not pool.needs_filling()
+
+  // What's left of this space is as large as the one that was dropped, but higher.
+  pool.remove(rect(0, 4, 1, 5), 0)
+  expect pool.needs_filling()
+}
+
 test "a cut through more spaces than a group holds leaves just the outermost parts" {
   count = 2 * group_size + 1
   spaces = List.filled_by(count, index => rect(index % 3, 0, 9, 1 + index))

@@ -65,6 +65,7 @@ pub fn placements_in(spaces: [Rect], query: Query) -> List<Placement> {
   }
 
   var placements = List<Placement>()
+  placements.reserve(spaces.size)
   for space in spaces {
     if query.fit(space) is some(rect) { placements.push(Placement { rect, space }) }
   }

@@ -94,6 +94,7 @@ fn capped_plateaus(heights: [Size], above: [Bool], left: Int, top: Int) -> List<
 
   // For each column so far, `starts` has where the run of those that are at least as tall starts.
   var found = List<Rect>(), starts = List.filled(heights.size, Size(0)), last_capped = -1
+  found.reserve(heights.size)
   for x in 0..heights.size + 1 {
     invariant starts.size == heights.size
     invariant every i in 0..min(x, heights.size) { is_run_start(heights, i, starts[i]) }

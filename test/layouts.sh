@@ -1,15 +1,16 @@
 #!/bin/sh
-# Has the built program, $PROGRAM, make layouts on plans 4,000 across. None should need more than a
+# Has the built program, $PROGRAM, make layouts on full-size plans. None should need more than a
 # few seconds, so the time limit only catches work such as a new search for each result.
 set -eu
+limit=30
 
 # Takes a plan, a gap, how many results to expect and other options. Checks that every two results
 # are the gap apart, and that the last line adds them up.
 expect_layout() {
   plan=$1 gap=$2 count=$3
   shift 3
-  timeout 30 "$PROGRAM" "$plan" --apart "$gap" "$@" > out \
-    || { echo "$plan $*: failed, or took over 30 s"; exit 1; }
+  timeout "$limit" "$PROGRAM" "$plan" --apart "$gap" "$@" > out \
+    || { echo "$plan $*: failed, or took over $limit s"; exit 1; }
   awk -F '[ ,]+' -v gap="$gap" -v count="$count" '
     /^[0-9]/ { n++; l[n] = $8; b[n] = $9; r[n] = $11; t[n] = $12; area += ($11 - $8) * ($12 - $9) }
     { last = $0 }
@@ -62,3 +63,13 @@ awk 'BEGIN { for (x = 5; x < 4000; x += 10) for (y = 5; y < 4000; y += 10)
   printf "point %d.5,%d.5\n", x, y }' >> orchard
 expect_layout orchard 3 300 --margin 1 --top 300
 expect_line "300. 7 x 3998, area 27986, from 2997,1 to 3004,3999"
+
+# These two have more spaces than a layout keeps. slow/layout_memory.sh measures their memory.
+limit=90
+echo "boundary 0,0 13789,11570 9932,16166 -3857,4596" > field
+expect_layout field 0 300 --top 300
+expect_line "Placed 300, total area 106133529. More would fit."
+
+echo "boundary 0,0 10000,0 20000,10000 20000,20000 10000,20000 0,10000" > widest
+expect_layout widest 2 300 --size 113x172 --top 300
+expect_line "300. 113 x 172, area 19436, from 3565,522 to 3678,694"

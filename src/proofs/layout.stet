@@ -3,7 +3,9 @@ part of layout
 
 spec fn is_pool_for(pool: Pool, plan: Plan, spacing: Spacing) -> Bool {
   every rect: Rect {
-    if pool.query.fits_in(rect) { pool.covers(rect) == spacing.is_free(plan, rect) }
+    if pool.query.fits_in(rect) {
+      if spacing.is_free(plan, rect) { pool.accounts_for(rect) } else { not pool.covers(rect) }
+    }
   }
 }
 
@@ -13,14 +15,16 @@ spec fn comes_next(next: Placement?, plan: Plan, query: Query, spacing: Spacing)
 }
 
 proof fn best_comes_next(next: Placement?, pool: Pool, plan: Plan, query: Query, spacing: Spacing) {
-  require spacing.earlier.size > 0, pool.query == Query { ..query, include: none }
+  require not query.is_centered
+  require pool.query
+    == if spacing.earlier.size == 0 { query } else { Query { ..query, include: none } }
   require is_pool_for(pool, plan, spacing)
   require if next is some(best) {
     pool.covers(best.space) and pool.query.is_best_in(best.space, best.rect)
   }
 
   require every space: Rect {
-    if pool.covers(space) and pool.query.fits_in(space) {
+    if pool.accounts_for(space) and pool.query.fits_in(space) {
       next is some(best) and is_unbeaten_in(best, pool.query, space)
     }
   }

@@ -7,7 +7,7 @@ spec fn is_in_order(list: [Placement]) -> Bool {
   }
 }
 
-proof fn order_is_total(a: Rect, b: Rect) { claim a == b or a.beats(b) or b.beats(a) }
+pub proof fn order_is_total(a: Rect, b: Rect) { claim a == b or a.beats(b) or b.beats(a) }
 
 proof fn dedup_ranks(list: [Placement]) {
   require is_in_order(list)
