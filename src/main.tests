@@ -86,6 +86,83 @@ test "--ratio shows the rectangle and the space around it" with scenarios {
   })
 }
 
+fn note_on(width: Int, height: Int) -> Text {
+  "freerect: the ratio is exactly {width}:{height}, "
+    + "so only multiples of {width} x {height} can be listed\n"
+}
+
+test "a rounded ratio stays exact, and a note says so" with scenarios {
+  expected = printed("""
+    1. 89 x 50, area 4450, from 0,0 to 89,50
+       in the space 160 x 100, area 16000, from 0,0 to 160,100
+       left:   boundary (line 1)
+       right:  boundary (line 1)
+       bottom: boundary (line 1)
+       top:    boundary (line 1)
+    """)
+
+  plan = "boundary 0,0 160,0 160,100 0,100\n"
+  stderr = "freerect: the ratio is exactly 89:50, so only multiples of 89 x 50 can be listed\n"
+  with_tool(() => {
+    for ratio in ["1.78:1", "178:100"] {
+      expect run_command("--ratio {ratio}", input: plan) == CommandResult { ..expected, stderr }
+    }
+
+    for (width, height) in [(12, 11), (11, 12)] {
+      expect run_command("--ratio {width}:{height}", input: plan).stderr == note_on(width, height)
+    }
+
+    for ratio in ["13:10", "10:13", "1.5:1", "1920:1080"] {
+      expect run_command("--ratio {ratio}", input: plan).stderr == ""
+    }
+  })
+}
+
+test "the note on a ratio comes before the message that nothing fits" with scenarios {
+  stderr = note_on(809, 500) + "freerect: no clear 809:500 rectangle fits\n"
+  with_tool(() => {
+    expect run_command("--ratio 1.618:1", input: "boundary 0,0 800,0 800,600 0,600\n")
+      == CommandResult { exit_code: 1, stderr }
+  })
+}
+
+test "a layout has the note on its ratio once" with scenarios {
+  expected = printed("""
+    1. 12 x 11, area 132, from 0,0 to 12,11
+       in the space 25 x 11, area 275, from 0,0 to 25,11
+       left:   boundary (line 1)
+       right:  boundary (line 1)
+       bottom: boundary (line 1)
+       top:    boundary (line 1)
+    2. 12 x 11, area 132, from 13,0 to 25,11
+       left:   result 1
+       right:  boundary (line 1)
+       bottom: boundary (line 1)
+       top:    boundary (line 1)
+    Placed 2, total area 264. No more would fit.
+    """)
+
+  with_tool(() => {
+    expect run_command("--ratio 24:22 --apart 1 --top 2", input: "boundary 0,0 25,0 25,11 0,11\n")
+      == CommandResult { ..expected, stderr: note_on(12, 11) }
+  })
+}
+
+test "a refusal has no note on the ratio" with scenarios {
+  (arguments, input) = each(
+    ("", "boundary 0,0 1,1"),
+    ("hall", ""),
+    ("room --top 0", ""),
+    ("room --center --center", ""),
+    ("room --size 1x1", ""),
+  )
+  with_tool(() => {
+    result = run_command("--ratio 12:11 {arguments}", input: input)
+    expect result.exit_code == 2
+    expect result == run_command("--ratio 1:1 {arguments}", input: input)
+  })
+}
+
 test "--min leaves out what's too narrow or too low" with scenarios {
   with_tool(() => {
     expect run_command("room --min 7x4") == run_command("room --top 1")
