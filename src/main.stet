@@ -55,6 +55,10 @@ spec fn Options.asks_for(self, query: Query, gap: Distance?, count: Count) -> Bo
     and count == @top
 }
 
+spec fn has_coarse_ratio(query: Query) -> Bool {
+  query.ratio is some(ratio) and ratio.width > 10 and ratio.height > 10
+}
+
 // cli's `reject_repeats` only covers options that take a value. After `--`, an argument is a file.
 fn is_repeated(flag: Str) -> Bool {
   arguments = Env.args()
@@ -129,6 +133,10 @@ fn main() -> u8 {
     (any plan_file.read(_) returned given { given == searched })
       and any cli.read<Options>(_, _, _, _, _) returned given { given.asks_for(asked, gap, count) }
   }
+
+  // Before a search, the user is told exactly when both of the ratio's lowest terms are above 10.
+  claim before report.solve(_, asked, _) { (io.print_error called) == has_coarse_ratio(asked) }
+  claim before report.lay_out(_, asked, _, _) { (io.print_error called) == has_coarse_ratio(asked) }
 
   // It says that nothing fits exactly when the search found nothing.
   claim every report.solve(_, _, _) returned placements {

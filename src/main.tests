@@ -148,6 +148,28 @@ test "a layout has the note on its ratio once" with scenarios {
   })
 }
 
+type Term = Int where 1 <= it <= 24
+type Hundredths = Int where 1 <= it <= 500
+
+test "a ratio has a note exactly when both of its lowest terms are above 10" (
+  terms: (Term, Term),
+  scale: Hundredths,
+  is_layout: Bool,
+) with scenarios {
+  ratio =
+    [terms.0 * scale, terms.1 * scale].map(it => "{it / 100}.{(it % 100).zero_pad(2)}").join(":")
+  common = terms.0.gcd(terms.1)
+  (across, up) = (terms.0 / common, terms.1 / common)
+  fits = max(across, up) <= 16
+  note = if across > 10 and up > 10 { note_on(across, up) } else { "" }
+  message = if fits { "" } else { "freerect: no clear {across}:{up} rectangle fits\n" }
+  options = if is_layout { "--apart 0" } else { "" }
+  with_tool(() => {
+    result = run_command("--ratio {ratio} {options}", input: "boundary 0,0 16,0 16,16 0,16")
+    expect (result.exit_code, result.stderr) == (if fits { 0 } else { 1 }, note + message)
+  })
+}
+
 test "a refusal has no note on the ratio" with scenarios {
   (arguments, input) = each(
     ("", "boundary 0,0 1,1"),
