@@ -18,6 +18,7 @@ None.
 12. Each result of a layout is the best that's left, and it says "No more would fit" exactly when none would.
 13. With `--center`, every result is as near the middle of its space as it can be.
 14. `--center` never changes whether anything fits, or the area of the first result.
+15. I'm told on standard error exactly when both of my ratio's lowest terms are above 10, unless the plan or an option is refused. That never changes standard output or the exit code, even if it can't be written.
 
 ## Other rules
 - A rectangle's edge may not touch a point to avoid. So a point at 5,5 takes the four cells around it, and leaves 10 x 4 of a 10 x 10 room. One at 5.5,5.5 takes one cell.
@@ -30,7 +31,7 @@ None.
 - A comment on its own line whose first word is a keyword is a commented-out heading even if it's prose, as `# point of entry` is, or a whole shape of one line. So neither can go among another shape's lines.
 - A shape with no name goes by its keyword. Names may repeat, since each is shown with its line.
 - No word of a name may start like X,Y, since it may be a corner that's on the wrong side of the colon. So `column 3,4:` is refused, and `column (3,4):` is a name.
-- A ratio may have decimals, and is put in lowest terms: 2.35:1 is 47:20, so nothing smaller than 47 x 20 has it.
+- The note on a ratio is printed once, before the search. So it comes before the message that nothing fits, or that the output is incomplete.
 - At a fixed proportion or size, a rectangle sits as low and as far left in its space as the required point allows, or with `--center` as near its middle. If several spaces give the same rectangle, it's listed once, with the best of them.
 - A required point outranks `--center` (rule 4). A rectangle whose middle position would miss the point moves just far enough to include it, along each axis, and is still listed.
 - With `--center`, an odd spare cell is left over on the right or at the top, for negative coordinates too. The list is ranked by where the rectangles end up, and only then cut to `--top`.

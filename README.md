@@ -45,6 +45,10 @@ Build it with `stet release -o out/freerect`.
 
 M and GAP are whole numbers from 0 to 20,000, and W and H of a size from 1 to 20,000. No size or proportion is ever turned on its side.
 
+A ratio is exact, even with decimals. `1.78:1` means 178:100, which is 89:50 in lowest terms, and not "about 16:9". So in a room of 160 x 100 it gives 89 x 50, where `16:9` gives 160 x 90. If both of the lowest terms are above 10, a note on standard error says so, whether or not anything fits:
+
+    freerect: the ratio is exactly 89:50, so only multiples of 89 x 50 can be listed
+
 Ties go to the lowest (the smallest y), then the leftmost, then the widest. The exit code is 0 if something fits, 1 if nothing does, 2 for a bad plan or option, and 3 if the output couldn't be written.
 
 ## Centering
@@ -137,6 +141,7 @@ For every plan:
 - No two results of a layout overlap or are closer than the gap.
 - Each result of a layout is the best that the earlier ones left. The layout ends before `--top` only if no more would fit, and it's always right about whether more would.
 - Every side of a space has at least one stop. Its stops are exactly the shapes and earlier results that would be in the way if it moved out by a cell. Shapes are in the plan's order, and results in the layout's.
+- Before a search, something is written to standard error if both of the ratio's lowest terms are above 10.
 - No outline that's accepted crosses or touches itself.
 
 These are about runs that finish. It isn't proved that the program never stops on an overflow or for lack of memory.
@@ -145,7 +150,7 @@ These are about runs that finish. It isn't proved that the program never stops o
 
 **Only tested:**
 - Reading plans and options: that every shape, corner, number and name is read as written, that a good plan is accepted, and that a mistake is refused with its line. That includes the three refusals for comments, and that no other comment changes a plan.
-- Printing, which includes the numbers of the results that stop a side and a layout's last line, and the other exit codes.
+- Printing, which includes the numbers of the results that stop a side and a layout's last line, and the other exit codes. So are the words of the note on a ratio, and that it's printed once and at no other time.
 - Which space is shown when several give the same rectangle.
 
 The whole output is compared with two slow models that try every rectangle. One clips polygons and measures areas, on small plans. The other is exact, and gets plans up to 24 cells across, anywhere in the range of numbers, with slivers and misses by a millionth. It also checks sizes, margins, centering and layouts. The scripts in test/ run full-size plans, long lists and layouts, with a time limit.

@@ -169,6 +169,10 @@ fn main() -> u8 {
     margin: options.margin else 0,
   }
 
+  if query.ratio is some(ratio) and ratio.is_coarse() {
+    io.print_error("freerect: {report.describe_multiples(ratio)}")
+  }
+
   has_results = {
     if options.apart is some(gap) {
       print_layout(plan, query, gap, options.top)

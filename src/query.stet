@@ -20,6 +20,9 @@ pub fn Ratio.new(width: Int, height: Int) -> Ratio {
   Ratio { width: width / common, height: height / common }
 }
 
+// Whether its multiples are so far apart that one may fall well short of a space.
+pub fn Ratio.is_coarse(self) -> Bool { min(@width, @height) > 10 }
+
 pub Ratio is Shown {
   fn text(self) -> Text { "{@width}:{@height}" }
 }

@@ -3,7 +3,7 @@ import ./geometry { Distance, Rect, Side }
 import ./grid { Grid, margins_agree }
 import ./layout { Layout, Spacing, place_all, spacing_after }
 import ./plan { Feature, Plan }
-import ./query { Query }
+import ./query { Query, Ratio }
 import ./search { Count, Placement, accounts_for, best_placements, is_ranked }
 import ./survey { Survey }
 
@@ -194,6 +194,10 @@ pub fn describe_total(layout: Layout) -> Text {
   area = layout.placements.sum(placement => placement.rect.area())
   more = if layout.has_room_for_more { "More" } else { "No more" }
   "Placed {layout.placements.size}, total area {area}. {more} would fit.\n"
+}
+
+pub fn describe_multiples(ratio: Ratio) -> Text {
+  "the ratio is exactly {ratio}, so only multiples of {ratio.width} x {ratio.height} can be listed"
 }
 
 // A margin of 0 is the default, so it's only mentioned if it was given.

@@ -98,3 +98,20 @@ if [ -w /dev/full ]; then
     grep -q "the output is incomplete" err
   done
 fi
+
+# The note on a ratio changes nothing else, even if standard error is closed, has no reader or is
+# full. In the second room nothing fits.
+mkfifo unread
+exec 3<> unread 4> unread 3<&-
+for room in "0 160,0 160,100 0,100" "1 80,0 80,50 0,50"; do
+  echo "boundary 0,0 ${room#* }" > room
+  "$PROGRAM" room --ratio 1.78:1 > expected 2> err || true
+  grep -q "only multiples of 89 x 50" err
+  for errors in "2>&-" "2>&4" "2> /dev/full"; do
+    if [ "$errors" = "2> /dev/full" ] && [ ! -w /dev/full ]; then continue; fi
+    code=0
+    eval "\"\$PROGRAM\" room --ratio 1.78:1 > out $errors" || code=$?
+    [ "$code" = "${room%% *}" ] && cmp expected out \
+      || { echo "with $errors: exited with $code, or printed something else"; exit 1; }
+  done
+done
