@@ -511,6 +511,24 @@ test "a layout on a slanted band takes the two large squares first" with scenari
   })
 }
 
+test "the last line doesn't deny that another arrangement could hold more" with scenarios {
+  // Two would fit, at 0,1 and 4,1.
+  plan = "boundary 2,0 6,0 6,1 8,1 8,3 0,3 0,1 2,1\n"
+  expected = printed("""
+    1. 4 x 2, area 8, from 2,0 to 6,2
+       in the space 4 x 3, area 12, from 2,0 to 6,3
+       left:   boundary (line 1)
+       right:  boundary (line 1)
+       bottom: boundary (line 1)
+       top:    boundary (line 1)
+    Placed 1, total area 8. No more would fit beside these.
+    """)
+
+  with_tool(() => {
+    expect run_command("--size 4x2 --apart 0", input: plan) == expected
+  })
+}
+
 test "a layout has five results by default, and never more than fit" with scenarios {
   with_tool(() => {
     expect run_command("--size 5x2 --apart 0", input: square_room).stdout
