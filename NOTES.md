@@ -15,7 +15,7 @@ None.
 9. Adding or removing any other comment never changes which rectangles I get.
 10. No two results of a layout overlap or are closer than the gap.
 11. Every result keeps my margin from every shape, and has the size that I asked for.
-12. Each result of a layout is the best that's left, and it says "No more would fit" exactly when none would.
+12. Each result of a layout is the best that's left, and it says "No more would fit beside these" exactly when none would.
 13. With `--center`, every result is as near the middle of its space as it can be.
 14. `--center` never changes whether anything fits, or the area of the first result.
 15. I'm told on standard error exactly when both of my ratio's lowest terms are above 10, unless the plan or an option is refused. That never changes standard output or the exit code, even if it can't be written.

@@ -893,9 +893,13 @@ test "a whole layout is the exact model's, on rough plans" (
 
       list = expected_list(plan, placements, margin, gap, exact_model.blocks)
       area = placements.sum(found => model.area(found.rect))
-      more = if with_one_more.size > top { "More" } else { "No more" }
-      expect result
-        == printed("{list}Placed {placements.size}, total area {area}. {more} would fit.")
+      more = if with_one_more.size > top {
+        "More would fit"
+      } else {
+        "No more would fit beside these"
+      }
+
+      expect result == printed("{list}Placed {placements.size}, total area {area}. {more}.")
     }
   })
 }
