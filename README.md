@@ -88,9 +88,9 @@ With `--apart`, each result is the best rectangle that's at least GAP from all t
        right:  stairs (line 4)
        bottom: boundary (line 2)
        top:    stairs (line 4)
-    Placed 3, total area 324. No more would fit.
+    Placed 3, total area 324. No more would fit beside these.
 
-- Placing the best one at a time needn't fit the most. "No more would fit" means beside these results, and another arrangement might hold more.
+- Placing the best one at a time needn't fit the most. Even when no more would fit beside these results, another arrangement might hold more.
 - The layout ends at `--top` results, or when no more fit. It says "More would fit" if a higher `--top` would place another.
 - The margin doesn't apply between results, nor the gap to the plan's shapes.
 - `--include` binds only result 1, so later ones may be larger or lower.
@@ -139,7 +139,7 @@ For every plan:
 - `--center` never changes whether anything fits, or the area of the first result.
 - Without `--apart`, the list is in order and has no repeats. A space's best rectangle is left out only if `--top` better ones are listed.
 - No two results of a layout overlap or are closer than the gap.
-- Each result of a layout is the best that the earlier ones left. The layout ends before `--top` only if no more would fit, and it's always right about whether more would.
+- Each result of a layout is the best that the earlier ones left. The layout ends before `--top` only if no more would fit beside them, and it's always right about whether more would.
 - Every side of a space has at least one stop. Its stops are exactly the shapes and earlier results that would be in the way if it moved out by a cell. Shapes are in the plan's order, and results in the layout's.
 - Before a search, something is written to standard error if both of the ratio's lowest terms are above 10.
 - No outline that's accepted crosses or touches itself.

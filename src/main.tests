@@ -139,7 +139,7 @@ test "a layout has the note on its ratio once" with scenarios {
        right:  boundary (line 1)
        bottom: boundary (line 1)
        top:    boundary (line 1)
-    Placed 2, total area 264. No more would fit.
+    Placed 2, total area 264. No more would fit beside these.
     """)
 
   with_tool(() => {
@@ -425,7 +425,7 @@ test "a layout keeps its margin from the shapes, and ends when no more fit" with
        right:  roof (line 1)
        bottom: roof (line 1)
        top:    roof (line 1)
-    Placed 2, total area 24. No more would fit.
+    Placed 2, total area 24. No more would fit beside these.
     """)
 
   with_tool(() => {
@@ -445,7 +445,7 @@ test "a sliver that --min leaves out doesn't count as more that would fit" with 
        right:  boundary (line 1)
        bottom: boundary (line 1)
        top:    boundary (line 1)
-    Placed 1, total area 24. No more would fit.
+    Placed 1, total area 24. No more would fit beside these.
     """)
 
   with_tool(() => {
@@ -470,7 +470,7 @@ test "--include binds only a layout's first result" with scenarios {
        right:  boundary (line 1)
        bottom: boundary (line 1)
        top:    boundary (line 1)
-    Placed 2, total area 45. No more would fit.
+    Placed 2, total area 45. No more would fit beside these.
     """)
 
   with_tool(() => {
@@ -534,7 +534,7 @@ test "a layout has five results by default, and never more than fit" with scenar
     expect run_command("--size 5x2 --apart 0", input: square_room).stdout
       .ends_with("\nPlaced 5, total area 50. More would fit.\n")
     expect run_command("--size 5x2 --apart 0 -n {Int.max_value()}", input: square_room).stdout
-      .ends_with("\nPlaced 10, total area 100. No more would fit.\n")
+      .ends_with("\nPlaced 10, total area 100. No more would fit beside these.\n")
   })
 }
 

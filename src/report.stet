@@ -192,8 +192,8 @@ pub fn describe(
 // The last line of a layout.
 pub fn describe_total(layout: Layout) -> Text {
   area = layout.placements.sum(placement => placement.rect.area())
-  more = if layout.has_room_for_more { "More" } else { "No more" }
-  "Placed {layout.placements.size}, total area {area}. {more} would fit.\n"
+  more = if layout.has_room_for_more { "More would fit" } else { "No more would fit beside these" }
+  "Placed {layout.placements.size}, total area {area}. {more}.\n"
 }
 
 pub fn describe_multiples(ratio: Ratio) -> Text {

@@ -36,7 +36,7 @@ expect_layout roof 2 300 --size 113x172 --margin 3 --top 300
 expect_line "300. 113 x 172, area 19436, from 3108,1395 to 3221,1567"
 expect_line "Placed 300, total area 5830800. More would fit."
 expect_layout roof 2 748 --size 113x172 --margin 3 --top 9999
-expect_line "Placed 748, total area 14538128. No more would fit."
+expect_line "Placed 748, total area 14538128. No more would fit beside these."
 
 # The square in a diamond leaves four equal triangles, and the lowest goes first.
 echo "boundary 2000,0 4000,2000 2000,4000 0,2000" > diamond
