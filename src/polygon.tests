@@ -76,3 +76,33 @@ test "just the outlines that meet themselves are refused" (pairs: Corners) {
 
   if is_simple { expect Polygon(corners) succeeds } else { expect Polygon(corners) fails _ }
 }
+
+type Slope = Int where -9 <= it <= 9
+type Pieces = Int where 1 <= it <= 5
+type Length = Int where 2 <= it <= 40
+
+// Otherwise the check would compare nearly every pair of edges.
+test "a stretch of a comb has few edges near it, wherever it starts and whichever way it runs" (
+  slant: (Slope, Slope),
+  pieces: Pieces,
+  first: u8,
+  length: Length,
+  is_reversed: Bool,
+) {
+  (run, rise) = if slant == (0, 0) { (1, 0) } else { (Int(slant.0), Int(slant.1)) }
+
+  // Each side of a tooth is 60,000 long, in several pieces, and the next side is 1 further along.
+  var corners = List<Point>()
+  for side in 0..600 {
+    for piece in 0..=pieces {
+      depth = 60_000 / pieces * if side % 2 == 0 { piece } else { pieces - piece }
+      corners.push(Point { x: side * run - depth * rise, y: side * rise + depth * run })
+    }
+  }
+
+  if is_reversed { corners.reverse() }
+  edges = List.filled_by(corners.size - 1, index => edge_at(corners, index))
+  stretch = edges[first..first + length]
+  (bounds, band) = (bounds_of(stretch), band_of(stretch))
+  expect edges.count(edge => bounds.is_near(edge) and band.is_near(edge)) <= 4 * (length + pieces)
+}
