@@ -110,7 +110,7 @@ A plan comes from a file or standard input. It has one `boundary`, and any numbe
 - A polygon's corners go in order, in either direction. It may be concave, but may not cross or touch itself. Obstacles may overlap each other and the boundary.
 - A rectangle may touch the boundary or an obstacle, but not a point to avoid.
 - Numbers have up to 6 decimal places, and are within a billion of 0. The boundary may span up to 20,000 cells each way, at a byte of memory for each cell.
-- A plan that's 4,000 across usually takes a second or two at most, and a list of 100,000 results a few seconds. An outline of 100,000 corners or more is slower if it winds around hundreds of times, or if thousands of results lie along it.
+- A plan that's 4,000 across usually takes a second or two at most, and a list of 100,000 results a few seconds. An outline of 100,000 corners or more is slower if it winds around hundreds of times, or if thousands of results lie along it. A slanted comb of 131,072 corners takes 4 to 6 seconds, whichever corner comes first.
 
 A plan is refused, with the line to change, where a comment may have swallowed part of a shape:
 - **A `#` in a name,** as in `obstacle #2: 6,6`. On a shape's first line, a comment can have a colon only if a colon or an X,Y comes before the `#`. So `boundary # in cm`, `obstacle shed: # note: wooden` and `point 3,4 # note: drain` are good.
@@ -153,4 +153,4 @@ These are about runs that finish. It isn't proved that the program never stops o
 - Printing, which includes the numbers of the results that stop a side and a layout's last line, and the other exit codes. So are the words of the note on a ratio, and that it's printed once and at no other time.
 - Which space is shown when several give the same rectangle.
 
-The whole output is compared with two slow models that try every rectangle. One clips polygons and measures areas, on small plans. The other is exact, and gets plans up to 24 cells across, anywhere in the range of numbers, with slivers and misses by a millionth. It also checks sizes, margins, centering and layouts. The scripts in test/ run full-size plans, long lists and layouts, with a time limit.
+The whole output is compared with two slow models that try every rectangle. One clips polygons and measures areas, on small plans. The other is exact, and gets plans up to 24 cells across, anywhere in the range of numbers, with slivers and misses by a millionth. It also checks sizes, margins, centering and layouts. The scripts in test/ run full-size plans, fine combs, long lists and layouts, with a time limit. A layout's memory is measured by hand, with slow/layout_memory.sh.

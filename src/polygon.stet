@@ -101,6 +101,23 @@ fn Bounds.is_near(self, edge: Edge) -> Bool {
     and edge.low.y <= @high.y
 }
 
+// A line from one corner to the one that's furthest from it. Whichever corner it starts from, it
+// runs roughly the long way, so a band along it isn't much wider than the edges need.
+fn long_axis_of(edges: [Edge]) -> Edge {
+  require not edges.is_empty()
+
+  start = edges[0].low
+  var furthest = start, reach = 0
+  for edge in edges {
+    for corner in [edge.low, edge.high] {
+      distance = (corner.x - start.x).abs() + (corner.y - start.y).abs()
+      if distance > reach { (furthest, reach) = (corner, distance) }
+    }
+  }
+
+  edge_between(start, furthest)
+}
+
 // The strip between two parallels to an edge, where `line.turn_to` is from `least` to `most`.
 data Band { line: Edge, least: i128, most: i128 }
 
@@ -108,7 +125,7 @@ fn band_of(edges: [Edge]) -> Band {
   require not edges.is_empty()
   claim every edge in edges { result.holds(edge) }
 
-  line = edges[0]
+  line = long_axis_of(edges)
   var least: i128 = 0, most: i128 = 0
   for edge in edges {
     (low, high) = line.turns_to(edge)
