@@ -99,15 +99,7 @@ pub fn Grid.block_rect(edit self, zone: Rect) {
     @is_clear(rect) == ((old self).is_clear(rect) and rect.is_apart_from(zone, 0))
   }
 
-  for y in zone.bottom..zone.top {
-    invariant @frame == old @frame
-    invariant every cell: Rect {
-      @has_clear(cell)
-        == ((old self).has_clear(cell) and not (cell.bottom < y and zone.holds(cell)))
-    }
-
-    @block(y, zone.left, zone.right)
-  }
+  for y in zone.bottom..zone.top { @block(y, zone.left, zone.right) }
 
   proof zone_is_blocked(old self, self, zone)
 }
@@ -121,16 +113,16 @@ pub fn Grid.block_margin(edit self, margin: Distance) {
   // For each column, its last blocked row. A row is changed once all of its margin has been read.
   var floors = List.filled(@frame.width(), -1)
   for y in 0..@rows.size + margin {
-    invariant @frame == old @frame and floors.size == @frame.right - @frame.left
     invariant every x, floor in floors { (old self).is_floor(x, y, floor) }
     invariant every j in max(y - margin, 0)..@rows.size { @rows[j] == (old @rows)[j] }
+
+    // The rows that are a margin or more behind are done.
     invariant every j in 0..y - margin {
       every x in 0..floors.size { @rows[j][x] == (old self).has_margin_at(x, j, margin) }
     }
 
     if y < @rows.size { note_blocked(edit floors, @rows[y], y) } else { floors.fill(y) }
     if y >= margin {
-      proof floors_give_margin(old self, floors, y, margin)
       mark_above(edit @rows[y - margin], floors, y - 2 * margin, margin)
     }
   }
@@ -159,10 +151,6 @@ fn mark_above(edit row: [Bool], floors: [Int], bottom: Int, margin: Distance) {
   var start = 0
   for x in 0..row.size + margin {
     invariant start <= x and (start == x or are_below(floors, start, x, bottom))
-    invariant start == 0 or start > floors.size or floors[start - 1] >= bottom
-    invariant every i in 0..x - margin {
-      row[i] == are_below(floors, i - margin, i + margin + 1, bottom)
-    }
 
     if x >= floors.size or floors[x] >= bottom { start = x + 1 }
     if x >= margin { row[x - margin] = start <= x - 2 * margin }

@@ -54,6 +54,7 @@ pub spec fn spacing_after(earlier: [Placement], query: Query, gap: Distance) -> 
   Spacing { margin: query.margin, gap, earlier }
 }
 
+// A grid whose clear rectangles are the free ones.
 fn Spacing.free_cells(self, plan: Plan) -> Grid {
   claim every rect: Rect { result.is_clear(rect) == @is_free(plan, rect) }
 
@@ -84,7 +85,6 @@ fn begin(plan: Plan, query: Query, spacing: Spacing, capacity: Capacity) -> (Poo
   pool = Pool(grid, Query { ..query, include: none }, capacity)
   if query.include is none {
     first = pool.best()
-    proof best_comes_next(first, pool, plan, query, spacing)
     return (pool, first)
   }
 

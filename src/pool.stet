@@ -121,7 +121,6 @@ fn put_best_first(edit batches: List<Batch>) {
     every i in 0..j { is_as_good(batches[i].best, batches[j].best) }
   } by {
     order_is_total(batches[i].best.rect, batches[j].best.rect)
-    prove batches[i].best.rank() <= batches[j].best.rank()
   }
 }
 
@@ -164,17 +163,14 @@ fn Pool.worth_keeping(self, take spaces: List<Rect>) -> List<Rect> {
   dropped = @best_dropped else return spaces
   var kept = List<Rect>()
   kept.reserve(spaces.size)
-  for index, space in spaces {
-    invariant every done in spaces[..index] {
-      kept.has(done) or is_unbeaten_in(dropped, @query, done)
-    }
-
+  for space in spaces {
     if gives_better(space, @query, dropped) { kept.push(space) }
   }
 
   kept
 }
 
+// Adds the spaces that are worth keeping, and keeps within the capacity.
 fn Pool.offer(edit self, take spaces: List<Rect>) {
   claim @query == old @query and @batches.size <= @capacity
   claim if (old self).holds_best() { @holds_best() }
@@ -209,7 +205,8 @@ pub fn Pool.fill(edit self, grid: Grid) {
   @best_dropped = none
   var sweep = Sweep(grid)
   while sweep.rows_done < grid.rows.size {
-    invariant @query == old @query and @batches.size <= max_batches and @holds_best()
+    // The limit on memory holds all the way, and not just at the end.
+    invariant @batches.size <= max_batches
 
     // The pool has only spaces, and has kept or dropped every one with room that the sweep passed.
     invariant every space: Rect {
@@ -356,7 +353,6 @@ fn Pool.take_touching(edit self, zone: Rect) -> List<Rect> {
 
   var touching = List<Rect>(), batches = replace(edit @batches, [])
   for index, batch in take batches {
-    invariant @query == old @query and every kept in @batches { kept.is_right(@query) }
     invariant every space: Rect {
       is_among(@batches, space)
         == (is_among((old @batches)[..index], space) and not space.touches(zone))
@@ -367,7 +363,6 @@ fn Pool.take_touching(edit self, zone: Rect) -> List<Rect> {
     }
 
     proof one_more_batch(@batches, batch)
-    proof one_more_batch((old @batches)[..index], batch)
     prove (old @batches)[..index + 1] == (old @batches)[..index] + [batch]
     if batch.touches(zone) {
       touching.extend(batch.spaces.filter(space => space.touches(zone)))
@@ -408,6 +403,7 @@ fn Pool.add_parts(edit self, spaces: [Rect], zone: Rect, side: Side) {
   @add(outermost(parts, side))
 }
 
+// Replaces the spaces near a rectangle by their parts that are `gap` or more from it.
 fn Pool.cut(edit self, taken: Rect, gap: Distance) {
   claim @query == old @query and @best_dropped == old @best_dropped
   claim every rect: Rect {

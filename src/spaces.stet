@@ -80,7 +80,6 @@ fn spaces_under(grid: Grid, top: Size, heights: [Size]) -> List<Rect> {
   above = if top < grid.rows.size { copy grid.rows[top] } else { List.filled(heights.size, false) }
   if not is_any_capped(grid.rows[top - 1], above) { return [] }
 
-  proof spaces_are_plateaus(grid, top, heights, above)
   capped_plateaus(heights, above, grid.frame.left, grid.frame.bottom + top)
 }
 
@@ -96,9 +95,10 @@ fn capped_plateaus(heights: [Size], above: [Bool], left: Int, top: Int) -> List<
   var found = List<Rect>(), starts = List.filled(heights.size, Size(0)), last_capped = -1
   found.reserve(heights.size)
   for x in 0..heights.size + 1 {
-    invariant starts.size == heights.size
     invariant every i in 0..min(x, heights.size) { is_run_start(heights, i, starts[i]) }
     invariant is_last_blocked(above, min(x, heights.size), last_capped)
+
+    // Each rectangle is found at the column that ends it.
     invariant every rect: Rect {
       found.has(rect)
         == (is_capped_plateau(heights, above, left, top, rect) and rect.right < left + x)
@@ -119,7 +119,6 @@ fn capped_plateaus(heights: [Size], above: [Bool], left: Int, top: Int) -> List<
             and (rect.right < left + x or (rect.right == left + x and rect.left >= left + start)))
       }
 
-      proof plateau_is_run(heights, start - 1, starts[start - 1], x)
       run_height = heights[start - 1]
       start = starts[start - 1]
       if run_height > height and last_capped >= start {

@@ -320,15 +320,6 @@ spec fn Grid.has_margin_at(self, x: Int, y: Int, margin: Int) -> Bool {
   @is_clear_at(x - margin, y - margin, x + margin + 1, y + margin + 1)
 }
 
-proof fn floors_give_margin(grid: Grid, floors: [Int], y: Int, margin: Int) {
-  require margin >= 0, floors.size == grid.frame.right - grid.frame.left
-  require every x, floor in floors { grid.is_floor(x, y + 1, floor) }
-  claim every x in 0..floors.size {
-    are_below(floors, x - margin, x + margin + 1, y - 2 * margin)
-      == grid.has_margin_at(x, y - margin, margin)
-  }
-}
-
 // A rectangle keeps a margin just when each of its cells does.
 proof fn cells_give_margin(before: Grid, after: Grid, margin: Int) {
   require margin >= 0, after.frame == before.frame

@@ -44,6 +44,7 @@ spec fn may_drop(best_dropped: Placement?, query: Query, space: Rect) -> Bool {
   best_dropped is some(dropped) and is_unbeaten_in(dropped, query, space)
 }
 
+// Whether the space is kept, or may have been dropped.
 spec fn Pool.has_met(self, space: Rect) -> Bool {
   is_among(@batches, space) or may_drop(@best_dropped, @query, space)
 }
@@ -84,17 +85,12 @@ proof fn worst_can_go(
     }
   } by {
     if now is some(dropped) {
-      if earlier is some(before) { better_is_unbeaten(dropped, before, query, space) }
       prove every i in kept..sorted.size {
         if sorted[i].spaces.has(space) { may_drop(now, query, space) }
       } by {
         better_is_unbeaten(dropped, sorted[i].best, query, space)
       }
     }
-  }
-
-  prove if has_as_good(batches, earlier) and now is some(dropped) {
-    is_as_good(sorted[..kept][0].best, dropped)
   }
 }
 
