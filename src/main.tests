@@ -44,6 +44,56 @@ test "each result has its size, its place and what stops each side" with scenari
   })
 }
 
+test "equal areas go lowest and then leftmost first, wherever the plan has its boundary"
+    with scenarios {
+  expected = printed("""
+    1. 5 x 2, area 10, from 0,0 to 5,2
+       left:   boundary (line 2)
+       right:  boundary (line 2)
+       bottom: boundary (line 2)
+       top:    drain (line 1)
+    2. 2 x 5, area 10, from 0,0 to 2,5
+       left:   boundary (line 2)
+       right:  drain (line 1)
+       bottom: boundary (line 2)
+       top:    boundary (line 2)
+    3. 2 x 5, area 10, from 3,0 to 5,5
+       left:   drain (line 1)
+       right:  boundary (line 2)
+       bottom: boundary (line 2)
+       top:    boundary (line 2)
+    4. 5 x 2, area 10, from 0,3 to 5,5
+       left:   boundary (line 2)
+       right:  boundary (line 2)
+       bottom: drain (line 1)
+       top:    boundary (line 2)
+    """)
+
+  with_tool(() => {
+    scenarios.write_file("plan.txt", "point drain: 2.5,2.5\nboundary 0,0 5,0 5,5 0,5\n")
+    expect run_command("plan.txt") == expected
+  })
+}
+
+test "a boundary that's a millionth short costs a whole cell" with scenarios {
+  expected = printed("""
+    1. 4 x 3, area 12, from 0,0 to 4,3
+       left:   boundary (line 1)
+       right:  boundary (line 1)
+       bottom: boundary (line 1)
+       top:    boundary (line 1)
+    2. 3 x 4, area 12, from 0,0 to 3,4
+       left:   boundary (line 1)
+       right:  boundary (line 1)
+       bottom: boundary (line 1)
+       top:    boundary (line 1)
+    """)
+
+  with_tool(() => {
+    expect run_command("--top 2", input: "boundary 0,0 7.999999,0 0,8\n") == expected
+  })
+}
+
 test "five are listed by default, and never more than there are" with scenarios {
   steps = "boundary 0,0 8,0 0,8"
   with_tool(() => {
@@ -61,6 +111,19 @@ test "--include lists only the rectangles with that point" with scenarios {
     expect run_command("room --include -1,3") == refused(1, "no clear rectangle includes -1,3")
     expect run_command("room --include 3").exit_code == 2
   })
+}
+
+test "--include may be on a corner, beside an obstacle that's a millionth wide" with scenarios {
+  plan = "boundary 0,0 10,0 10,6 0,6\nobstacle wire: 6.5,-5 6.500001,-5 6.5,20\n"
+  expected = printed("""
+    1. 3 x 6, area 18, from 7,0 to 10,6
+       left:   wire (line 2)
+       right:  boundary (line 1)
+       bottom: boundary (line 1)
+       top:    boundary (line 1)
+    """)
+
+  with_tool(() => { expect run_command("--include 7,6", input: plan) == expected })
 }
 
 test "--ratio shows the rectangle and the space around it" with scenarios {
@@ -211,6 +274,22 @@ test "it exits with 2 for a bad plan or a bad option" with scenarios {
     expect run_command("", input: "{room}\nwall\u{1b}")
       == refused(2, `line 4: expected boundary, obstacle or point, not "wall\x1b"`)
     expect run_command("room -n 0").exit_code == 2
+  })
+}
+
+test "an outline that crosses itself is refused, with the line where it starts" with scenarios {
+  message = "line 2: the obstacle crosses or touches itself: "
+    + "the edge from 1,1 to 5,1 meets the edge from 3,1 to 5,5"
+  with_tool(() => {
+    expect run_command("", input: "{square_room}\nobstacle 1,1 5,1 5,5\n  3,1 1,5\n")
+      == refused(2, message)
+  })
+}
+
+test "a boundary that's too wide is refused, with the cells that it spans" with scenarios {
+  with_tool(() => {
+    expect run_command("", input: "boundary 0,0 20000.5,0 0,4\n")
+      == refused(2, "line 1: the boundary spans 20001 x 4 cells, and the most is 20000 each way")
   })
 }
 
@@ -478,6 +557,28 @@ test "--include binds only a layout's first result" with scenarios {
   })
 }
 
+test "a layout keeps its margin and least size after the result at the point" with scenarios {
+  plan = "boundary 0,0 20,0 20,8 0,8\npoint vent: 14.5,4.5\n"
+  expected = printed("""
+    1. 3 x 6, area 18, from 16,1 to 19,7
+       left:   vent (line 2)
+       right:  boundary (line 1)
+       bottom: boundary (line 1)
+       top:    boundary (line 1)
+    2. 12 x 6, area 72, from 1,1 to 13,7
+       left:   boundary (line 1)
+       right:  vent (line 2)
+       bottom: boundary (line 1)
+       top:    boundary (line 1)
+    Placed 2, total area 90. No more would fit beside these.
+    """)
+
+  with_tool(() => {
+    expect run_command("--apart 1 --margin 1 --min 3x3 --include 18,2 --top 3", input: plan)
+      == expected
+  })
+}
+
 test "a layout on a slanted band takes the two large squares first" with scenarios {
   expected = printed("""
     1. 1200 x 1200, area 1440000, from 0,0 to 1200,1200
@@ -652,6 +753,22 @@ test "--center gives way to a required point" with scenarios {
   })
 }
 
+test "--center gives way to a required point inside a margin" with scenarios {
+  plan = "boundary 0,0 12,0 12,10 0,10\n"
+  expected = printed("""
+    1. 4 x 2, area 8, from 6,4 to 10,6
+       in the space 10 x 8, area 80, from 1,1 to 11,9
+       left:   boundary (line 1)
+       right:  boundary (line 1)
+       bottom: boundary (line 1)
+       top:    boundary (line 1)
+    """)
+
+  with_tool(() => {
+    expect run_command("--size 4x2 --center --margin 1 --include 9.5,5", input: plan) == expected
+  })
+}
+
 test "--center doesn't change the message that nothing fits" with scenarios {
   with_tool(() => {
     expect run_command("--size 11x2 --center", input: square_room)
@@ -664,6 +781,7 @@ test "--center is refused with --apart, twice or with a value" with scenarios {
     ("--size 4x2 --center --apart 0", "--center can't be used with --apart"),
     ("--apart 1 --center", "--center can't be used with --apart"),
     ("--center --center", "--center was given twice"),
+    ("--size 4x2 --center --center", "--center was given twice"),
     ("--center -n 1 room --center", "--center was given twice"),
     ("--center=1", "--center doesn't take a value"),
   )
