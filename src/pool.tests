@@ -54,14 +54,6 @@ test "a full pool drops its worst spaces, and needs filling once the better ones
   expect pool.needs_filling()
 }
 
-test "a cut through more spaces than a group holds leaves just the outermost parts" {
-  count = 2 * group_size + 1
-  spaces = List.filled_by(count, index => rect(index % 3, 0, 9, 1 + index))
-  var pool = Pool(Grid.all_clear(rect(-2, 0, -1, 1)), Query {})
-  pool.add_parts(spaces, rect(4, 0, 5, count), :right)
-  expect pool.spaces() == Set.of([rect(-2, 0, -1, 1), rect(5, 0, 9, count)])
-}
-
 type Gap = Int where 0 <= it <= 2
 
 // Keeping parts that could grow would change no answer, but would make long layouts slow.

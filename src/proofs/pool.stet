@@ -19,22 +19,6 @@ proof fn one_more_batch(batches: [Batch], batch: Batch) {
   }
 }
 
-spec fn is_beyond(rect: Rect, zone: Rect, side: Side) -> Bool {
-  match side {
-    :left => rect.right <= zone.left
-    :right => rect.left >= zone.right
-    :bottom => rect.top <= zone.bottom
-    :top => rect.bottom >= zone.top
-  }
-}
-
-// Whether the rectangle is in the part of one of the spaces that's past this side of the zone.
-spec fn is_left_over(spaces: [Rect], zone: Rect, side: Side, rect: Rect) -> Bool {
-  is_beyond(rect, zone, side) and any space in spaces {
-    space.holds(rect) and (space.overlaps(zone) or is_beyond(space, zone, side))
-  }
-}
-
 spec fn is_as_good(first: Placement, second: Placement) -> Bool {
   first.rect.beats(second.rect)
     or (first.rect == second.rect and not second.space.beats(first.space))
