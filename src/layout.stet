@@ -4,7 +4,7 @@ part proofs/layout
 import ./geometry { Distance, Rect, Side }
 import ./grid { Grid, margins_agree }
 import ./plan { Plan }
-import ./pool { Capacity, Pool, is_unbeaten_in, larger_beats, max_batches }
+import ./pool { Capacity, Pool, is_best_for, is_unbeaten_in, larger_beats, max_batches }
 import ./query { Query }
 import ./search { Count, Placement }
 
@@ -50,10 +50,6 @@ pub spec fn Spacing.has_next(self, plan: Plan, query: Query, next: Placement) ->
     }
 }
 
-pub spec fn spacing_after(earlier: [Placement], query: Query, gap: Distance) -> Spacing {
-  Spacing { margin: query.margin, gap, earlier }
-}
-
 // A grid whose clear rectangles are the free ones.
 fn Spacing.free_cells(self, plan: Plan) -> Grid {
   claim every rect: Rect { result.is_clear(rect) == @is_free(plan, rect) }
@@ -75,14 +71,14 @@ fn Spacing.free_cells(self, plan: Plan) -> Grid {
 // Returns a pool for the later results, and the first result. The grid isn't kept, since a pool
 // needs about as much memory again while a large result cuts it.
 fn begin(plan: Plan, query: Query, spacing: Spacing, capacity: Capacity) -> (Pool, Placement?) {
-  proved require not query.is_centered, spacing.earlier.size == 0
-  claim result.0.query == Query { ..query, include: none } and is_pool_for(result.0, plan, spacing)
+  proved require spacing.earlier.size == 0
+  claim result.0.query == query.without_point() and is_pool_for(result.0, plan, spacing)
   claim comes_next(result.1, plan, query, spacing)
 
   grid = spacing.free_cells(plan)
 
   // Only the first result has to include the point.
-  pool = Pool(grid, Query { ..query, include: none }, capacity)
+  pool = Pool(grid, query.without_point(), capacity)
   if query.include is none {
     first = pool.best()
     return (pool, first)
@@ -97,36 +93,36 @@ fn begin(plan: Plan, query: Query, spacing: Spacing, capacity: Capacity) -> (Poo
 pub fn place_all(
   plan: Plan,
   query: Query,
+  margin: Distance,
   gap: Distance,
   count: Count,
   capacity: Capacity = max_batches,
 ) -> Layout {
-  proved require not query.is_centered
   claim every index, placement in result.placements {
-    spacing_after(result.placements[..index], query, gap).has_next(plan, query, placement)
+    Spacing { margin, gap, earlier: result.placements[..index] }.has_next(plan, query, placement)
   }
 
   claim result.has_room_for_more == any rect: Rect {
-    spacing_after(result.placements, query, gap).admits(plan, query, rect)
+    Spacing { margin, gap, earlier: result.placements }.admits(plan, query, rect)
   }
 
   claim result.placements.size == count
     or (result.placements.size < count and not result.has_room_for_more)
 
-  var (pool, next) = begin(plan, query, Spacing { margin: query.margin, gap }, capacity)
+  var (pool, next) = begin(plan, query, Spacing { margin, gap }, capacity)
   var placements = List<Placement>()
   while placements.size < count and next is some(placement) {
-    invariant placements.size <= count and pool.query == Query { ..query, include: none }
+    invariant placements.size <= count and pool.query == query.without_point()
 
     // The pool accounts for just what the results so far have left free, so its best comes next.
-    invariant is_pool_for(pool, plan, spacing_after(placements, query, gap))
-    invariant comes_next(next, plan, query, spacing_after(placements, query, gap))
+    invariant is_pool_for(pool, plan, Spacing { margin, gap, earlier: placements })
+    invariant comes_next(next, plan, query, Spacing { margin, gap, earlier: placements })
     invariant every index, done in placements {
-      spacing_after(placements[..index], query, gap).has_next(plan, query, done)
+      Spacing { margin, gap, earlier: placements[..index] }.has_next(plan, query, done)
     }
 
     placements.push(placement)
-    spacing = Spacing { margin: query.margin, gap, earlier: placements }
+    spacing = Spacing { margin, gap, earlier: placements }
     pool.remove(placement.rect, gap)
     if pool.needs_filling() { pool.fill(spacing.free_cells(plan)) }
     next = pool.best()

@@ -4,8 +4,14 @@ import ./plan_file
 import ./query { Dimensions, Ratio }
 import ./samples { any_point_in, any_rough_plan, any_site, point, rect }
 
-fn layout_of(plan_text: Str, query: Query, gap: Distance, count: Count) -> (List<Rect>, Bool) {
-  layout = place_all(plan_file.read(plan_text), query, gap, count)
+fn layout_of(
+  plan_text: Str,
+  query: Query,
+  gap: Distance,
+  count: Count,
+  margin: Distance = 0,
+) -> (List<Rect>, Bool) {
+  layout = place_all(plan_file.read(plan_text), query, margin, gap, count)
   (layout.placements.map(placement => placement.rect), layout.has_room_for_more)
 }
 
@@ -26,7 +32,7 @@ test "no more would fit if the count is reached just as the room runs out" {
 }
 
 test "the margin doesn't apply between results" {
-  expect layout_of(box, Query { ratio: Ratio(2, 1), margin: 1 }, 0, 9)
+  expect layout_of(box, Query { ratio: Ratio(2, 1) }, 0, 9, margin: 1)
     == ([rect(1, 1, 3, 2), rect(3, 1, 5, 2)], false)
 }
 
@@ -62,7 +68,7 @@ test "a layout is the model's, however few spaces it keeps" (
   clear = model.keeping_margin(exact_model.clear_rects(plan, site), margin)
   (size, ratio) = (Dimensions { width: parts.0, height: parts.1 }, Ratio(parts.1, parts.0))
   for include in [none, some(any_point_in(site))] {
-    plain = Query { include, margin }
+    plain = Query { include }
     for query in [
       plain,
       Query { ..plain, size },
@@ -72,7 +78,7 @@ test "a layout is the model's, however few spaces it keeps" (
     ] {
       expected = model.layout(clear, query, gap, count + 1)
       for capacity in [max_batches, 1, Int(few_batches)] {
-        layout = place_all(plan, query, gap, count, capacity)
+        layout = place_all(plan, query, margin, gap, count, capacity)
         expect layout.placements == expected.first_items(count)
         expect layout.has_room_for_more == (expected.size > count)
       }

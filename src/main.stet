@@ -44,13 +44,20 @@ Options is cli.Cli {
   apart as "--apart GAP"
 }
 
-spec fn Options.asks_for(self, query: Query, gap: Distance?, count: Count) -> Bool {
+spec fn Options.asks_for(
+  self,
+  query: Query,
+  margin: Distance,
+  is_centered: Bool,
+  gap: Distance?,
+  count: Count,
+) -> Bool {
   query.include == @include
     and query.ratio == @ratio
     and query.min_size == @min
     and query.size == @size
-    and query.is_centered == @center
-    and query.margin == (@margin else 0)
+    and is_centered == @center
+    and margin == (@margin else 0)
     and gap == @apart
     and count == @top
 }
@@ -88,14 +95,14 @@ fn print_help(lines: [LogLine]) -> u8 {
 }
 
 // Returns false, and prints nothing, if nothing fits.
-fn print_list(plan: Plan, query: Query, count: Count) -> Bool {
-  found = report.solve(plan, query, count)
+fn print_list(plan: Plan, query: Query, margin: Distance, is_centered: Bool, count: Count) -> Bool {
+  found = report.solve(plan, query, margin, is_centered, count)
   if found.is_empty() { return false }
 
   io.with_stdout(print => {
     var survey = Survey(plan)
     for index, placement in found {
-      print(report.describe(edit survey, index + 1, placement, Spacing { margin: query.margin }))
+      print(report.describe(edit survey, index + 1, placement, Spacing { margin }))
     }
   })
 
@@ -103,16 +110,14 @@ fn print_list(plan: Plan, query: Query, count: Count) -> Bool {
 }
 
 // Returns false, and prints nothing, if nothing fits.
-fn print_layout(plan: Plan, query: Query, gap: Distance, count: Count) -> Bool {
-  proved require not query.is_centered
-
-  found = report.lay_out(plan, query, gap, count)
+fn print_layout(plan: Plan, query: Query, margin: Distance, gap: Distance, count: Count) -> Bool {
+  found = report.lay_out(plan, query, margin, gap, count)
   if found.placements.is_empty() { return false }
 
   io.with_stdout(print => {
     var survey = Survey(plan)
     for index, placement in found.placements {
-      spacing = Spacing { margin: query.margin, gap, earlier: found.placements[..index] }
+      spacing = Spacing { margin, gap, earlier: found.placements[..index] }
       print(report.describe(edit survey, index + 1, placement, spacing))
     }
 
@@ -124,26 +129,35 @@ fn print_layout(plan: Plan, query: Query, gap: Distance, count: Count) -> Bool {
 
 fn main() -> u8 {
   // The search is for just what was asked, in the plan that was read.
-  claim before report.solve(searched, asked, count) {
+  claim before report.solve(searched, asked, margin, is_centered, count) {
     (any plan_file.read(_) returned given { given == searched })
-      and any cli.read<Options>(_, _, _, _, _) returned given { given.asks_for(asked, none, count) }
+      and any cli.read<Options>(_, _, _, _, _) returned given {
+        given.asks_for(asked, margin, is_centered, none, count)
+      }
   }
 
-  claim before report.lay_out(searched, asked, gap, count) {
+  claim before report.lay_out(searched, asked, margin, gap, count) {
     (any plan_file.read(_) returned given { given == searched })
-      and any cli.read<Options>(_, _, _, _, _) returned given { given.asks_for(asked, gap, count) }
+      and any cli.read<Options>(_, _, _, _, _) returned given {
+        given.asks_for(asked, margin, false, gap, count)
+      }
   }
 
   // Before a search, the user is told exactly when both of the ratio's lowest terms are above 10.
-  claim before report.solve(_, asked, _) { (io.print_error called) == has_coarse_ratio(asked) }
-  claim before report.lay_out(_, asked, _, _) { (io.print_error called) == has_coarse_ratio(asked) }
+  claim before report.solve(_, asked, _, _, _) {
+    (io.print_error called) == has_coarse_ratio(asked)
+  }
+
+  claim before report.lay_out(_, asked, _, _, _) {
+    (io.print_error called) == has_coarse_ratio(asked)
+  }
 
   // It says that nothing fits exactly when the search found nothing.
-  claim every report.solve(_, _, _) returned placements {
+  claim every report.solve(_, _, _, _, _) returned placements {
     (result == nothing_fits) == placements.is_empty()
   }
 
-  claim every report.lay_out(_, _, _, _) returned found {
+  claim every report.lay_out(_, _, _, _, _) returned found {
     (result == nothing_fits) == found.placements.is_empty()
   }
 
@@ -165,24 +179,23 @@ fn main() -> u8 {
     ratio: options.ratio,
     min_size: options.min,
     size: options.size,
-    is_centered: options.center,
-    margin: options.margin else 0,
   }
 
+  margin = options.margin else 0
   if query.ratio is some(ratio) and ratio.is_coarse() {
     io.print_error("freerect: {report.describe_multiples(ratio)}")
   }
 
   has_results = {
     if options.apart is some(gap) {
-      print_layout(plan, query, gap, options.top)
+      print_layout(plan, query, margin, gap, options.top)
     } else {
-      print_list(plan, query, options.top)
+      print_list(plan, query, margin, options.center, options.top)
     }
   } catch e {
     return complain_of_lost_output(e)
   }
 
   if has_results { return 0 }
-  complain(nothing_fits, report.describe_nothing(query, options.margin is not none))
+  complain(nothing_fits, report.describe_nothing(query, options.margin))
 }

@@ -938,42 +938,38 @@ test "the whole output is the exact model's, on rough plans" (
   (include_option, ratio_option) = ("--include {point}", "--ratio {parts.0}:{parts.1}")
   (size, size_text) =
     (Dimensions { width: lengths.0, height: lengths.1 }, "{lengths.0}x{lengths.1}")
+  size_at_point = Query { include: point, size }
+  all_three = Query { include: point, ratio, min_size: size }
   with_tool(() => {
-    for (options, query) in [
-      ("", Query {}),
-      (include_option, Query { include: point }),
-      (ratio_option, Query { ratio }),
-      ("{include_option} {ratio_option}", Query { include: point, ratio }),
-      ("--size {size_text}", Query { size }),
-      ("--size {size_text} {include_option}", Query { include: point, size }),
-      ("--min {size_text}", Query { min_size: size }),
-      (
-        "--min {size_text} {include_option} {ratio_option}",
-        Query { include: point, ratio, min_size: size },
-      ),
-      ("--margin {margin}", Query { margin }),
-      ("--margin {margin} {ratio_option}", Query { margin, ratio }),
-      ("--margin {margin} --min {size_text}", Query { margin, min_size: size }),
-      (
-        "--margin {margin} --size {size_text} {include_option}",
-        Query { margin, include: point, size },
-      ),
-      ("--center {include_option}", Query { include: point, is_centered: true }),
-      ("--center --size {size_text}", Query { size, is_centered: true }),
-      (
-        "--center --min {size_text} {include_option} {ratio_option}",
-        Query { include: point, ratio, min_size: size, is_centered: true },
-      ),
-      ("--center --margin {margin} {ratio_option}", Query { margin, ratio, is_centered: true }),
+    // Each case has its options, and then the query, the margin and the centering that they give.
+    for (options, query, setback, is_centered) in [
+      ("", Query {}, 0, false),
+      (include_option, Query { include: point }, 0, false),
+      (ratio_option, Query { ratio }, 0, false),
+      ("{include_option} {ratio_option}", Query { include: point, ratio }, 0, false),
+      ("--size {size_text}", Query { size }, 0, false),
+      ("--size {size_text} {include_option}", size_at_point, 0, false),
+      ("--min {size_text}", Query { min_size: size }, 0, false),
+      ("--min {size_text} {include_option} {ratio_option}", all_three, 0, false),
+      ("--margin {margin}", Query {}, margin, false),
+      ("--margin {margin} {ratio_option}", Query { ratio }, margin, false),
+      ("--margin {margin} --min {size_text}", Query { min_size: size }, margin, false),
+      ("--margin {margin} --size {size_text} {include_option}", size_at_point, margin, false),
+      ("--center {include_option}", Query { include: point }, 0, true),
+      ("--center --size {size_text}", Query { size }, 0, true),
+      ("--center --min {size_text} {include_option} {ratio_option}", all_three, 0, true),
+      ("--center --margin {margin} {ratio_option}", Query { ratio }, margin, true),
       (
         "--center --margin {margin} --size {size_text} {include_option}",
-        Query { margin, include: point, size, is_centered: true },
+        size_at_point,
+        margin,
+        true,
       ),
     ] {
-      placements = model.placements(model.keeping_margin(clear, query.margin), query)
+      placements = model.placements(model.keeping_margin(clear, setback), query, is_centered)
       result = run_command("--top {top} {options}", input: plan_text(plan))
       expect result.stdout
-        == expected_list(plan, placements.first_items(top), query.margin, none, exact_model.blocks)
+        == expected_list(plan, placements.first_items(top), setback, none, exact_model.blocks)
       expect result.exit_code == if placements.is_empty() { 1 } else { 0 }
     }
   })

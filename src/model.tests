@@ -137,7 +137,11 @@ fn most_central(rects: [Rect], space: Rect, like: Rect) -> Rect {
 
 // Given every clear rectangle, finds the best qualifying one in each that can't grow. They're best
 // first, with no repeats.
-pub fn placements(take clear: List<Rect>, query: Query) -> List<Placement> {
+pub fn placements(
+  take clear: List<Rect>,
+  query: Query,
+  is_centered: Bool = false,
+) -> List<Placement> {
   clear.sort_with(is_better)
   known = Set.of(clear)
   qualifying = clear.filter(rect => qualifies(rect, query))
@@ -145,7 +149,7 @@ pub fn placements(take clear: List<Rect>, query: Query) -> List<Placement> {
   for space in clear {
     if Side.all.any(side => known.has(grown(space, side))) { continue }
     best = qualifying.first_where(it => holds(space, it)) else continue
-    rect = if query.is_centered { most_central(qualifying, space, best) } else { best }
+    rect = if is_centered { most_central(qualifying, space, best) } else { best }
     if not found.any(earlier => earlier.rect == rect) { found.push(Placement { rect, space }) }
   }
 

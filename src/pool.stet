@@ -34,7 +34,6 @@ pub type Pool {
   batches: List<Batch>,
   best_dropped: Placement?,
 }
-  claim not @query.is_centered
   claim every batch in @batches { batch.is_right(@query) }
   claim every pub method { @batches.size <= max_batches }
 
@@ -50,6 +49,11 @@ pub spec fn Pool.accounts_for(self, rect: Rect) -> Bool {
 
 // Whether the best that's kept is at least as good as all that was dropped.
 pub spec fn Pool.holds_best(self) -> Bool { has_as_good(@batches, @best_dropped) }
+
+// Whether it has the best rectangle in its space. A layout is never centered.
+pub spec fn is_best_for(placement: Placement, query: Query) -> Bool {
+  query.is_best_in(placement.space, placement.rect, is_centered: false)
+}
 
 // Whether the space gives nothing better than this placement.
 pub spec fn is_unbeaten_in(placement: Placement, query: Query, space: Rect) -> Bool {
@@ -67,10 +71,7 @@ fn Batch.of(placements: [Placement]) -> Batch {
   }
 
   claim every query: Query {
-    if not query.is_centered
-        and every placement in placements { query.is_best_in(placement.space, placement.rect) } {
-      result.is_right(query)
-    }
+    if every placement in placements { is_best_for(placement, query) } { result.is_right(query) }
   }
 
   best = placements.min_by(placement => placement.rank()) else panic("a batch isn't empty")
@@ -148,7 +149,6 @@ fn Pool.trim(edit self) {
 }
 
 fn gives_better(space: Rect, query: Query, other: Placement) -> Bool {
-  proved require not query.is_centered
   claim result or is_unbeaten_in(other, query, space)
 
   rect = query.fit(space) else return false
@@ -189,7 +189,7 @@ fn Pool.offer(edit self, take spaces: List<Rect>) {
   @trim()
 }
 
-// Starts again from the grid's spaces. Any margin has to be blocked in the grid already.
+// Starts again from the grid's spaces.
 pub fn Pool.fill(edit self, grid: Grid) {
   claim @query == old @query and @holds_best()
   claim every rect: Rect {
@@ -227,7 +227,6 @@ pub fn Pool.fill(edit self, grid: Grid) {
 }
 
 pub fn Pool.new(grid: Grid, query: Query, capacity: Capacity = max_batches) -> Pool {
-  proved require not query.is_centered
   claim result.query == query and result.batches.size <= max_batches and result.holds_best()
   claim every rect: Rect {
     if result.covers(rect) { grid.is_clear(rect) }
@@ -251,9 +250,7 @@ pub fn Pool.needs_filling(self) -> Bool {
 // The best rectangle that's left, in the best of the spaces that give it.
 pub fn Pool.best(self) -> Placement? {
   proved require @holds_best()
-  claim if result is some(best) {
-    @covers(best.space) and @query.is_best_in(best.space, best.rect)
-  }
+  claim if result is some(best) { @covers(best.space) and is_best_for(best, @query) }
 
   claim every space: Rect {
     if @accounts_for(space) and @query.fits_in(space) {

@@ -56,16 +56,15 @@ pub Dimensions is FromText {
   }
 }
 
-// The margin decides which rectangles are clear, `is_centered` where one sits in its space, and the
-// rest which are allowed.
+// Which rectangles are allowed, among those that are clear.
 pub data Query {
-  margin: Distance = 0,
   include: Point? = none,
   ratio: Ratio? = none,
   min_size: Dimensions? = none,
   size: Dimensions? = none,
-  is_centered: Bool = false,
 } where size is none or (ratio is none and min_size is none)
+
+pub fn Query.without_point(self) -> Query { Query { ..self, include: none } }
 
 pub spec fn Query.allows(self, rect: Rect) -> Bool {
   (@include is not some(point) or rect.holds_point(point)) and @allows_size(rect)
@@ -84,23 +83,25 @@ pub spec fn Query.fits_in(self, space: Rect) -> Bool {
 
 // Which of two rectangles a space should give. When centering, being nearer its middle counts for
 // less than being larger, and for more than being lower or further left.
-pub spec fn Query.prefers(self, rect: Rect, other: Rect, space: Rect) -> Bool {
-  if not @is_centered or rect.cell_count() != other.cell_count() { return rect.beats(other) }
+spec fn is_preferred(rect: Rect, other: Rect, space: Rect, is_centered: Bool) -> Bool {
+  if not is_centered or rect.cell_count() != other.cell_count() { return rect.beats(other) }
   rect.is_as_central_as(other, space)
     and (rect.beats(other) or not other.is_as_central_as(rect, space))
 }
 
 // Whether `first` may start a list, given a rival that's clear and allowed. Centering may move it
 // above or to the right of a rival, but never makes it smaller.
-pub spec fn Query.may_lead(self, first: Rect, rival: Rect) -> Bool {
-  if @is_centered { return first.cell_count() >= rival.cell_count() }
+pub spec fn may_lead(first: Rect, rival: Rect, is_centered: Bool) -> Bool {
+  if is_centered { return first.cell_count() >= rival.cell_count() }
   first == rival or first.beats(rival)
 }
 
 // Whether `rect` is in the space, meets the conditions, and is preferred to any other that does.
-pub spec fn Query.is_best_in(self, space: Rect, rect: Rect) -> Bool {
+pub spec fn Query.is_best_in(self, space: Rect, rect: Rect, is_centered: Bool) -> Bool {
   space.holds(rect) and @allows(rect) and every other: Rect {
-    if space.holds(other) and @allows(other) { other == rect or @prefers(rect, other, space) }
+    if space.holds(other) and @allows(other) {
+      other == rect or is_preferred(rect, other, space, is_centered)
+    }
   }
 }
 
@@ -118,8 +119,8 @@ fn Query.largest_in(self, space: Rect) -> (Int, Int)? {
 }
 
 // The best rectangle in a space that meets the conditions, if any does.
-pub fn Query.fit(self, space: Rect) -> Rect? {
-  claim if result is some(rect) { @is_best_in(space, rect) }
+pub fn Query.fit(self, space: Rect, is_centered: Bool = false) -> Rect? {
+  claim if result is some(rect) { @is_best_in(space, rect, is_centered) }
   claim if result is none {
     every other: Rect { not (space.holds(other) and @allows(other)) }
   }
@@ -131,7 +132,7 @@ pub fn Query.fit(self, space: Rect) -> Rect? {
   // It sits in the space's bottom left corner or its middle, unless it has to move to reach the
   // point. An odd spare cell is left over on the right, or at the top.
   var left = space.left, bottom = space.bottom
-  if @is_centered {
+  if is_centered {
     left += (space.width() - width) / 2
     bottom += (space.height() - height) / 2
     if @include is some(point) {

@@ -52,11 +52,11 @@ test "an exact size sits low and left, reaches the point, and isn't turned on it
 }
 
 test "a centered fit leaves an odd cell on the right and at the top, on either side of 0" {
-  query = Query { size: Dimensions { width: 4, height: 2 }, is_centered: true }
-  expect query.fit(rect(0, 0, 10, 10)) == rect(3, 4, 7, 6)
-  expect query.fit(rect(0, 0, 7, 5)) == rect(1, 1, 5, 3)
-  expect query.fit(rect(-7, -5, 0, 0)) == rect(-6, -4, -2, -2)
-  expect query.fit(rect(-3, -2, 2, 1)) == rect(-3, -2, 1, 0)
+  query = Query { size: Dimensions { width: 4, height: 2 } }
+  expect query.fit(rect(0, 0, 10, 10), is_centered: true) == rect(3, 4, 7, 6)
+  expect query.fit(rect(0, 0, 7, 5), is_centered: true) == rect(1, 1, 5, 3)
+  expect query.fit(rect(-7, -5, 0, 0), is_centered: true) == rect(-6, -4, -2, -2)
+  expect query.fit(rect(-3, -2, 2, 1), is_centered: true) == rect(-3, -2, 1, 0)
 }
 
 test "a centered fit moves no further than it must to include the point" {
@@ -70,7 +70,8 @@ test "a centered fit moves no further than it must to include the point" {
     ("-5,5", -5, 3),
     ("5,-5", 1, -5),
   ] {
-    query = Query { size, include: point(place), is_centered: true }
-    expect query.fit(rect(-5, -5, 5, 5)) == rect(left, bottom, left + 4, bottom + 2)
+    query = Query { size, include: point(place) }
+    expect query.fit(rect(-5, -5, 5, 5), is_centered: true)
+      == rect(left, bottom, left + 4, bottom + 2)
   }
 }

@@ -1,25 +1,31 @@
 // Answers the user's question: where the best rectangles are, and what stops each side.
 import ./geometry { Distance, Rect, Side }
 import ./grid { Grid, margins_agree }
-import ./layout { Layout, Spacing, place_all, spacing_after }
+import ./layout { Layout, Spacing, place_all }
 import ./plan { Feature, Plan }
-import ./query { Query, Ratio }
+import ./query { Query, Ratio, may_lead }
 import ./search { Count, Placement, accounts_for, best_placements, is_ranked }
 import ./survey { Survey }
 
-pub fn solve(plan: Plan, query: Query, count: Count) -> List<Placement> {
+pub fn solve(
+  plan: Plan,
+  query: Query,
+  margin: Distance,
+  is_centered: Bool,
+  count: Count,
+) -> List<Placement> {
   // No result does any harm, and each meets the conditions.
   claim every placement in result {
     every feature in plan.features { feature.shape.is_respected_by(placement.rect) }
   }
 
-  claim every placement in result { plan.has_room_around(placement.rect, query.margin) }
+  claim every placement in result { plan.has_room_around(placement.rect, margin) }
   claim every placement in result { query.allows(placement.rect) }
 
   // Nobody can find a better rectangle than the first, or find any if the list is empty.
   claim every rival: Rect {
-    if plan.has_room_around(rival, query.margin) and query.allows(rival) {
-      result.first() is some(first) and query.may_lead(first.rect, rival)
+    if plan.has_room_around(rival, margin) and query.allows(rival) {
+      result.first() is some(first) and may_lead(first.rect, rival, is_centered)
     }
   }
 
@@ -27,7 +33,7 @@ pub fn solve(plan: Plan, query: Query, count: Count) -> List<Placement> {
   claim every placement in result {
     Placement { rect, space } = placement
     every other: Rect {
-      if query.is_centered
+      if is_centered
           and space.holds(other)
           and query.allows(other)
           and other.cell_count() == rect.cell_count() {
@@ -39,38 +45,41 @@ pub fn solve(plan: Plan, query: Query, count: Count) -> List<Placement> {
   // Each result is the best in a space that can't grow, and no such space is passed over.
   claim is_ranked(result) and result.size <= count
   claim every placement in result {
-    plan.has_space_around(placement.space, query.margin)
-      and query.is_best_in(placement.space, placement.rect)
+    plan.has_space_around(placement.space, margin)
+      and query.is_best_in(placement.space, placement.rect, is_centered)
   }
 
   claim every space: Rect {
     every rect: Rect {
-      if plan.has_space_around(space, query.margin) and query.is_best_in(space, rect) {
+      if plan.has_space_around(space, margin) and query.is_best_in(space, rect, is_centered) {
         accounts_for(result, count, rect)
       }
     }
   }
 
   grid = Grid.of(plan)
-  proof margins_agree(grid, plan, query.margin)
-  found = best_placements(grid, query, count)
-  check_against_shapes(plan, query.margin, found)
+  proof margins_agree(grid, plan, margin)
+  found = best_placements(grid, query, count, margin, is_centered)
+  check_against_shapes(plan, margin, found)
   found
 }
 
 // Centering never changes whether anything fits, or the area of the first result. Nothing calls
 // this, but as a lemma it would have to show that `solve` never panics.
-pub fn centering_keeps_first_area(plan: Plan, query: Query, count: Count) -> Bool {
+pub fn centering_keeps_first_area(
+  plan: Plan,
+  query: Query,
+  margin: Distance,
+  count: Count,
+) -> Bool {
   claim result
 
-  centered = solve(plan, Query { ..query, is_centered: true }, count)
-  plain = solve(plan, Query { ..query, is_centered: false }, count)
+  centered = solve(plan, query, margin, true, count)
+  plain = solve(plan, query, margin, false, count)
   centered.first()?.rect.area() == plain.first()?.rect.area()
 }
 
-pub fn lay_out(plan: Plan, query: Query, gap: Distance, count: Count) -> Layout {
-  proved require not query.is_centered
-
+pub fn lay_out(plan: Plan, query: Query, margin: Distance, gap: Distance, count: Count) -> Layout {
   // No two results overlap or are closer than the gap, and none is too close to a shape.
   claim every j in 0..result.placements.size {
     every i in 0..j {
@@ -80,7 +89,7 @@ pub fn lay_out(plan: Plan, query: Query, gap: Distance, count: Count) -> Layout 
   }
 
   claim every placement in result.placements {
-    plan.has_room_for(placement.rect) and plan.has_room_around(placement.rect, query.margin)
+    plan.has_room_for(placement.rect) and plan.has_room_around(placement.rect, margin)
   }
 
   // Each has the size and the proportion that were asked for, and the first includes the point.
@@ -89,18 +98,18 @@ pub fn lay_out(plan: Plan, query: Query, gap: Distance, count: Count) -> Layout 
 
   // Each is the best that the earlier ones left, in a space that couldn't grow at the time.
   claim every index, placement in result.placements {
-    spacing_after(result.placements[..index], query, gap).has_next(plan, query, placement)
+    Spacing { margin, gap, earlier: result.placements[..index] }.has_next(plan, query, placement)
   }
 
   // It only ends early if no more would fit, and it says whether any would.
   claim result.placements.size == count
     or (result.placements.size < count and not result.has_room_for_more)
   claim result.has_room_for_more == any rect: Rect {
-    spacing_after(result.placements, query, gap).admits(plan, query, rect)
+    Spacing { margin, gap, earlier: result.placements }.admits(plan, query, rect)
   }
 
-  layout = place_all(plan, query, gap, count)
-  check_against_shapes(plan, query.margin, layout.placements)
+  layout = place_all(plan, query, margin, gap, count)
+  check_against_shapes(plan, margin, layout.placements)
   layout
 }
 
@@ -201,11 +210,11 @@ pub fn describe_multiples(ratio: Ratio) -> Text {
 }
 
 // A margin of 0 is the default, so it's only mentioned if it was given.
-pub fn describe_nothing(query: Query, is_margin_given: Bool) -> Text {
+pub fn describe_nothing(query: Query, margin: Distance?) -> Text {
   place = if query.include is some(point) { "includes {point}" } else { "fits" }
   proportion = if query.ratio is some(ratio) { "{ratio} " } else { "" }
   exact = if query.size is some(size) { "{size} " } else { "" }
   least = if query.min_size is some(size) { "of at least {size} " } else { "" }
-  margin = if is_margin_given { " with a margin of {query.margin}" } else { "" }
-  "no clear {proportion}{exact}rectangle {least}{place}{margin}"
+  setback = if margin is some(given) { " with a margin of {given}" } else { "" }
+  "no clear {proportion}{exact}rectangle {least}{place}{setback}"
 }

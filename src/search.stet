@@ -1,9 +1,9 @@
 // Ranks a grid's spaces, and keeps the best.
 part proofs/search
 
-import ./geometry { Rect }
+import ./geometry { Distance, Rect }
 import ./grid { Grid }
-import ./query { Query }
+import ./query { Query, may_lead }
 import ./spaces { Sweep }
 
 pub type Count = Int where it >= 1, "must be at least 1"
@@ -31,11 +31,6 @@ pub spec fn accounts_for(list: [Placement], count: Int, rect: Rect) -> Bool {
     or (0 < count <= list.size and is_ranked(list[..count]) and list[count - 1].rect.beats(rect))
 }
 
-spec fn is_sound(grid: Grid, query: Query, placement: Placement) -> Bool {
-  grid.is_space_around(placement.space, query.margin)
-    and query.is_best_in(placement.space, placement.rect)
-}
-
 // Spaces overlap, so several can give the same rectangle. It's kept once, with the best of them.
 fn keep_best(edit found: List<Placement>, count: Count) {
   claim is_ranked(found) and found.size <= count
@@ -52,12 +47,12 @@ fn keep_best(edit found: List<Placement>, count: Count) {
   found.truncate(min(count, found.size))
 }
 
-pub fn placements_in(spaces: [Rect], query: Query) -> List<Placement> {
+pub fn placements_in(spaces: [Rect], query: Query, is_centered: Bool = false) -> List<Placement> {
   claim every placement in result {
-    spaces.has(placement.space) and query.is_best_in(placement.space, placement.rect)
+    spaces.has(placement.space) and query.is_best_in(placement.space, placement.rect, is_centered)
   }
 
-  claim every space in spaces { is_listed(result, query, space) }
+  claim every space in spaces { is_listed(result, query, is_centered, space) }
   claim every space in spaces {
     if query.fits_in(space) {
       any placement in result { placement.space == space }
@@ -67,20 +62,29 @@ pub fn placements_in(spaces: [Rect], query: Query) -> List<Placement> {
   var placements = List<Placement>()
   placements.reserve(spaces.size)
   for space in spaces {
-    if query.fit(space) is some(rect) { placements.push(Placement { rect, space }) }
+    if query.fit(space, is_centered) is some(rect) { placements.push(Placement { rect, space }) }
   }
 
   placements
 }
 
-pub fn best_placements(grid: Grid, query: Query, count: Count) -> List<Placement> {
+pub fn best_placements(
+  grid: Grid,
+  query: Query,
+  count: Count,
+  margin: Distance = 0,
+  is_centered: Bool = false,
+) -> List<Placement> {
   claim is_ranked(result) and result.size <= count
-  claim every placement in result { is_sound(grid, query, placement) }
+  claim every placement in result {
+    grid.is_space_around(placement.space, margin)
+      and query.is_best_in(placement.space, placement.rect, is_centered)
+  }
 
   // No space is passed over.
   claim every space: Rect {
     every rect: Rect {
-      if grid.is_space_around(space, query.margin) and query.is_best_in(space, rect) {
+      if grid.is_space_around(space, margin) and query.is_best_in(space, rect, is_centered) {
         accounts_for(result, count, rect)
       }
     }
@@ -88,24 +92,28 @@ pub fn best_placements(grid: Grid, query: Query, count: Count) -> List<Placement
 
   // Nobody can find a better rectangle than the first, whether or not it fills a space.
   claim every rival: Rect {
-    if grid.is_clear_around(rival, query.margin) and query.allows(rival) {
-      result.first() is some(first) and query.may_lead(first.rect, rival)
+    if grid.is_clear_around(rival, margin) and query.allows(rival) {
+      result.first() is some(first) and may_lead(first.rect, rival, is_centered)
     }
   }
 
   var sweep = Sweep(grid), found = List<Placement>()
   while sweep.rows_done < grid.rows.size {
-    invariant every placement in found { is_sound(grid, query, placement) }
+    invariant every placement in found {
+      grid.is_space_around(placement.space, margin)
+        and query.is_best_in(placement.space, placement.rect, is_centered)
+    }
+
     invariant every space: Rect {
-      if grid.is_space_around(space, query.margin)
-          and space.top + query.margin <= grid.frame.bottom + sweep.rows_done {
-        is_handled(found, query, count, space)
+      if grid.is_space_around(space, margin)
+          and space.top + margin <= grid.frame.bottom + sweep.rows_done {
+        is_handled(found, query, is_centered, count, space)
       }
     }
 
     spec before = found
-    spaces = sweep.advance(grid, query.margin)
-    fits = placements_in(spaces, query)
+    spaces = sweep.advance(grid, margin)
+    fits = placements_in(spaces, query, is_centered)
     found.extend(fits)
     proof more_accounts(before, fits, count)
 
@@ -114,6 +122,6 @@ pub fn best_placements(grid: Grid, query: Query, count: Count) -> List<Placement
   }
 
   keep_best(edit found, count)
-  proof handled_is_complete(grid, query, count, found)
+  proof handled_is_complete(grid, margin, query, is_centered, count, found)
   found
 }

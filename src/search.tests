@@ -3,8 +3,14 @@ import ./plan_file
 import ./query { Ratio }
 import ./samples { any_plan, any_point, point, rect }
 
-fn best(plan_text: Str, count: Count, query: Query = Query {}) -> List<Rect> {
-  best_placements(Grid.of(plan_file.read(plan_text)), query, count).map(found => found.rect)
+fn best(
+  plan_text: Str,
+  count: Count,
+  query: Query = Query {},
+  is_centered: Bool = false,
+) -> List<Rect> {
+  best_placements(Grid.of(plan_file.read(plan_text)), query, count, is_centered: is_centered)
+    .map(found => found.rect)
 }
 
 test "the largest comes first, even if it's the highest" {
@@ -41,15 +47,14 @@ test "centered rectangles are ranked where they end up, and only then cut" {
   // The tall space starts lower, but its middle is higher.
   tee = "boundary 0,0 2,0 2,2 8,2 8,4 2,4 2,12 0,12"
   square = Query { ratio: Ratio(1, 1) }
-  centered = Query { ..square, is_centered: true }
   expect best(tee, 9, square) == [rect(0, 0, 2, 2), rect(0, 2, 2, 4)]
-  expect best(tee, 9, centered) == [rect(3, 2, 5, 4), rect(0, 5, 2, 7)]
-  expect best(tee, 1, centered) == [rect(3, 2, 5, 4)]
+  expect best(tee, 9, square, is_centered: true) == [rect(3, 2, 5, 4), rect(0, 5, 2, 7)]
+  expect best(tee, 1, square, is_centered: true) == [rect(3, 2, 5, 4)]
 }
 
 test "spaces that share a corner give a centered rectangle each" {
   elbow = "boundary 0,0 5,0 5,2 2,2 2,9 0,9"
-  expect best(elbow, 9, Query { ratio: Ratio(1, 1), is_centered: true })
+  expect best(elbow, 9, Query { ratio: Ratio(1, 1) }, is_centered: true)
     == [rect(1, 0, 3, 2), rect(0, 3, 2, 5)]
 }
 
@@ -78,13 +83,11 @@ test "a centered list is the start of the model's, and starts with as large a re
   (grid, clear) = (Grid.of(plan), model.clear_rects(plan))
   for include in [none, some(any_point())] {
     for ratio in [none, some(Ratio(parts.0, parts.1))] {
-      query = Query { include, ratio, is_centered: true }
-      found = best_placements(grid, query, count)
-      expect found == model.placements(clear, query).first_items(count)
+      query = Query { include, ratio }
+      found = best_placements(grid, query, count, is_centered: true)
+      expect found == model.placements(clear, query, is_centered: true).first_items(count)
       expect found.first().map(first => first.rect.area())
-        == best_placements(grid, Query { include, ratio }, 1)
-          .first()
-          .map(first => first.rect.area())
+        == best_placements(grid, query, 1).first().map(first => first.rect.area())
     }
   }
 }

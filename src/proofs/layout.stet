@@ -15,13 +15,9 @@ spec fn comes_next(next: Placement?, plan: Plan, query: Query, spacing: Spacing)
 }
 
 proof fn best_comes_next(next: Placement?, pool: Pool, plan: Plan, query: Query, spacing: Spacing) {
-  require not query.is_centered
-  require pool.query
-    == if spacing.earlier.size == 0 { query } else { Query { ..query, include: none } }
+  require pool.query == if spacing.earlier.size == 0 { query } else { query.without_point() }
   require is_pool_for(pool, plan, spacing)
-  require if next is some(best) {
-    pool.covers(best.space) and pool.query.is_best_in(best.space, best.rect)
-  }
+  require if next is some(best) { pool.covers(best.space) and is_best_for(best, pool.query) }
 
   require every space: Rect {
     if pool.accounts_for(space) and pool.query.fits_in(space) {

@@ -6,11 +6,9 @@ spec fn is_among(batches: [Batch], space: Rect) -> Bool {
 }
 
 spec fn Batch.is_right(self, query: Query) -> Bool {
-  @spaces.has(@best.space)
-    and query.is_best_in(@best.space, @best.rect)
-    and every space in @spaces {
-      @bounds.holds(space) and query.fits_in(space) and is_unbeaten_in(@best, query, space)
-    }
+  @spaces.has(@best.space) and is_best_for(@best, query) and every space in @spaces {
+    @bounds.holds(space) and query.fits_in(space) and is_unbeaten_in(@best, query, space)
+  }
 }
 
 proof fn one_more_batch(batches: [Batch], batch: Batch) {

@@ -70,13 +70,20 @@ spec fn has_no_fit(query: Query, space: Rect) -> Bool {
   every rect: Rect { not (space.holds(rect) and query.allows(rect)) }
 }
 
-spec fn is_listed(list: [Placement], query: Query, space: Rect) -> Bool {
-  has_no_fit(query, space) or any placement in list { query.is_best_in(space, placement.rect) }
+spec fn is_listed(list: [Placement], query: Query, is_centered: Bool, space: Rect) -> Bool {
+  has_no_fit(query, space)
+    or any placement in list { query.is_best_in(space, placement.rect, is_centered) }
 }
 
-spec fn is_handled(list: [Placement], query: Query, count: Int, space: Rect) -> Bool {
+spec fn is_handled(
+  list: [Placement],
+  query: Query,
+  is_centered: Bool,
+  count: Int,
+  space: Rect,
+) -> Bool {
   has_no_fit(query, space) or any rect: Rect {
-    query.is_best_in(space, rect) and accounts_for(list, count, rect)
+    query.is_best_in(space, rect, is_centered) and accounts_for(list, count, rect)
   }
 }
 
@@ -110,25 +117,32 @@ pub spec fn space_around(grid: Grid, margin: Int, rect: Rect) -> Rect {
   rect
 }
 
-proof fn handled_is_complete(grid: Grid, query: Query, count: Int, list: [Placement]) {
+proof fn handled_is_complete(
+  grid: Grid,
+  margin: Distance,
+  query: Query,
+  is_centered: Bool,
+  count: Int,
+  list: [Placement],
+) {
   require is_ranked(list)
   require every space: Rect {
-    if grid.is_space_around(space, query.margin) { is_handled(list, query, count, space) }
+    if grid.is_space_around(space, margin) { is_handled(list, query, is_centered, count, space) }
   }
 
   claim every space: Rect {
     every rect: Rect {
-      if grid.is_space_around(space, query.margin) and query.is_best_in(space, rect) {
+      if grid.is_space_around(space, margin) and query.is_best_in(space, rect, is_centered) {
         accounts_for(list, count, rect)
       }
     }
   }
 
   claim every rival: Rect {
-    if grid.is_clear_around(rival, query.margin) and query.allows(rival) {
-      list.first() is some(first) and query.may_lead(first.rect, rival)
+    if grid.is_clear_around(rival, margin) and query.allows(rival) {
+      list.first() is some(first) and may_lead(first.rect, rival, is_centered)
     }
   } by {
-    prove is_handled(list, query, count, space_around(grid, query.margin, rival))
+    prove is_handled(list, query, is_centered, count, space_around(grid, margin, rival))
   }
 }
