@@ -1,12 +1,13 @@
 // Places rectangles one at a time, each the best that's left.
 part proofs/layout
 
+import ./batches { is_best_for, is_unbeaten_in }
 import ./geometry { Distance, Rect, Side }
 import ./grid { Grid, margins_agree }
 import ./plan { Plan }
-import ./pool { Capacity, Pool, is_best_for, is_unbeaten_in, larger_beats, max_batches }
+import ./pool { Capacity, Pool, max_batches }
 import ./query { Query }
-import ./search { Count, Placement }
+import ./search { Count, Placement, larger_beats }
 
 // Each placement has the space that it had when it was placed.
 pub data Layout { placements: List<Placement>, has_room_for_more: Bool }
@@ -72,7 +73,7 @@ fn Spacing.free_cells(self, plan: Plan) -> Grid {
 // needs about as much memory again while a large result cuts it.
 fn begin(plan: Plan, query: Query, spacing: Spacing, capacity: Capacity) -> (Pool, Placement?) {
   proved require spacing.earlier.size == 0
-  claim result.0.query == query.without_point() and is_pool_for(result.0, plan, spacing)
+  claim result.0.query() == query.without_point() and is_pool_for(result.0, plan, spacing)
   claim comes_next(result.1, plan, query, spacing)
 
   grid = spacing.free_cells(plan)
@@ -112,7 +113,7 @@ pub fn place_all(
   var (pool, next) = begin(plan, query, Spacing { margin, gap }, capacity)
   var placements = List<Placement>()
   while placements.size < count and next is some(placement) {
-    invariant placements.size <= count and pool.query == query.without_point()
+    invariant placements.size <= count and pool.query() == query.without_point()
 
     // The pool accounts for just what the results so far have left free, so its best comes next.
     invariant is_pool_for(pool, plan, Spacing { margin, gap, earlier: placements })

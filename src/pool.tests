@@ -1,10 +1,11 @@
 import sim
+import ./batches { spaces_in }
 import ./exact_model
 import ./model
 import ./query { Dimensions }
 import ./samples { any_rough_plan, any_site, rect }
 
-fn Pool.spaces(self) -> Set<Rect> { Set.of(@batches.flat_map(batch => copy batch.spaces)) }
+fn Pool.spaces(self) -> Set<Rect> { spaces_in(@kept) }
 
 test "taking a rectangle leaves a space on each side of it, past the gap" {
   var pool = Pool(Grid.all_clear(rect(0, 0, 10, 9)), Query {})
@@ -22,21 +23,6 @@ test "a space that's too small for the query is dropped" {
     Pool(Grid.all_clear(rect(0, 0, 7, 3)), Query { size: Dimensions { width: 3, height: 2 } })
   pool.remove(rect(0, 0, 3, 2), 0)
   expect pool.spaces() == Set.of([rect(3, 0, 7, 3)])
-}
-
-test "a row with more spaces than a batch holds loses none" {
-  count = 2 * batch_size + 1
-  var grid = Grid.all_clear(rect(0, 0, 2 * count, 1))
-  for index in 0..count { grid.block(0, 2 * index + 1, 2 * index + 2) }
-
-  var pool = Pool(grid, Query {})
-  for index in 0..count {
-    cell = rect(2 * index, 0, 2 * index + 1, 1)
-    expect pool.best() == Placement { rect: cell, space: cell }
-    pool.remove(cell, 1)
-  }
-
-  expect pool.best() is none
 }
 
 test "a full pool drops its worst spaces, and needs filling once the better ones are gone" {

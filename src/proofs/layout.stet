@@ -3,7 +3,7 @@ part of layout
 
 spec fn is_pool_for(pool: Pool, plan: Plan, spacing: Spacing) -> Bool {
   every rect: Rect {
-    if pool.query.fits_in(rect) {
+    if pool.query().fits_in(rect) {
       if spacing.is_free(plan, rect) { pool.accounts_for(rect) } else { not pool.covers(rect) }
     }
   }
@@ -15,13 +15,13 @@ spec fn comes_next(next: Placement?, plan: Plan, query: Query, spacing: Spacing)
 }
 
 proof fn best_comes_next(next: Placement?, pool: Pool, plan: Plan, query: Query, spacing: Spacing) {
-  require pool.query == if spacing.earlier.size == 0 { query } else { query.without_point() }
+  require pool.query() == if spacing.earlier.size == 0 { query } else { query.without_point() }
   require is_pool_for(pool, plan, spacing)
-  require if next is some(best) { pool.covers(best.space) and is_best_for(best, pool.query) }
+  require if next is some(best) { pool.covers(best.space) and is_best_for(best, pool.query()) }
 
   require every space: Rect {
-    if pool.accounts_for(space) and pool.query.fits_in(space) {
-      next is some(best) and is_unbeaten_in(best, pool.query, space)
+    if pool.accounts_for(space) and pool.query().fits_in(space) {
+      next is some(best) and is_unbeaten_in(best, pool.query(), space)
     }
   }
 

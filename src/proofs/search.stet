@@ -9,6 +9,12 @@ spec fn is_in_order(list: [Placement]) -> Bool {
 
 pub proof fn order_is_total(a: Rect, b: Rect) { claim a == b or a.beats(b) or b.beats(a) }
 
+pub proof fn larger_beats(inner: Rect) {
+  claim every outer: Rect {
+    if outer.holds(inner) and outer != inner { outer.beats(inner) }
+  }
+}
+
 proof fn dedup_ranks(list: [Placement]) {
   require is_in_order(list)
   decreases list.size
