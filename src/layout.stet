@@ -85,6 +85,8 @@ fn begin(plan: Plan, query: Query, spacing: Spacing, capacity: Capacity) -> (Poo
     return (pool, first)
   }
 
+  // One batch is enough, since this pool is only asked for its best. A pool drops its worst
+  // batches, so it can't lose the best until something is removed from it.
   at_point = Pool(grid, query, capacity: 1)
   first = at_point.best()
   proof best_comes_next(first, at_point, plan, query, spacing)
@@ -115,7 +117,7 @@ pub fn place_all(
   while placements.size < count and next is some(placement) {
     invariant placements.size <= count and pool.query() == query.without_point()
 
-    // The pool accounts for just what the results so far have left free, so its best comes next.
+    // The pool stands for just what the results so far have left free, so its best comes next.
     invariant is_pool_for(pool, plan, Spacing { margin, gap, earlier: placements })
     invariant comes_next(next, plan, query, Spacing { margin, gap, earlier: placements })
     invariant every index, done in placements {

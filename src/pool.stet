@@ -33,8 +33,8 @@ pub spec fn Pool.covers(self, rect: Rect) -> Bool {
 }
 
 // Whether it's covered, or is so poor that it may have been dropped.
-pub spec fn Pool.accounts_for(self, rect: Rect) -> Bool {
-  @covers(rect) or may_drop(@best_dropped, @query(), rect)
+pub spec fn Pool.covers_or_dropped(self, rect: Rect) -> Bool {
+  @covers(rect) or may_have_dropped(@best_dropped, @query(), rect)
 }
 
 // Whether the best that's kept is at least as good as all that was dropped.
@@ -43,7 +43,7 @@ pub spec fn Pool.holds_best(self) -> Bool {
 }
 
 // Drops the worst batches if there are too many, and an eighth more so that it seldom has to sort.
-fn Pool.trim(edit self) {
+fn Pool.drop_excess(edit self) {
   claim @query() == (old self).query() and @kept.count() <= @capacity
   claim if (old self).holds_best() { @holds_best() }
   claim every space: Rect {
@@ -51,7 +51,7 @@ fn Pool.trim(edit self) {
   }
 
   claim every space: Rect {
-    if (old self).has_met(space) { @has_met(space) }
+    if (old self).keeps_or_dropped(space) { @keeps_or_dropped(space) }
   }
 
   if @kept.count() <= @capacity { return }
@@ -72,7 +72,7 @@ fn gives_better(space: Rect, query: Query, other: Placement) -> Bool {
 fn Pool.worth_keeping(self, take spaces: List<Rect>) -> List<Rect> {
   claim every space in result { (old spaces).has(space) }
   claim every space in old spaces {
-    result.has(space) or may_drop(@best_dropped, @query(), space)
+    result.has(space) or may_have_dropped(@best_dropped, @query(), space)
   }
 
   dropped = @best_dropped else return spaces
@@ -85,8 +85,8 @@ fn Pool.worth_keeping(self, take spaces: List<Rect>) -> List<Rect> {
   kept
 }
 
-// Adds the spaces that are worth keeping, and keeps within the capacity.
-fn Pool.offer(edit self, take spaces: List<Rect>) {
+// Adds the spaces that beat all that was dropped, and keeps within the capacity.
+fn Pool.add_if_worth_keeping(edit self, take spaces: List<Rect>) {
   claim @query() == (old self).query() and @kept.count() <= @capacity
   claim if (old self).holds_best() { @holds_best() }
   claim every space: Rect {
@@ -94,13 +94,13 @@ fn Pool.offer(edit self, take spaces: List<Rect>) {
   }
 
   claim every space: Rect {
-    if (old self).has_met(space) or ((old spaces).has(space) and @query().fits_in(space)) {
-      @has_met(space)
+    if (old self).keeps_or_dropped(space) or ((old spaces).has(space) and @query().fits_in(space)) {
+      @keeps_or_dropped(space)
     }
   }
 
   @kept.add(@worth_keeping(spaces))
-  @trim()
+  @drop_excess()
 }
 
 // Starts again from the grid's spaces.
@@ -111,7 +111,7 @@ pub fn Pool.fill(edit self, grid: Grid) {
   }
 
   claim every rect: Rect {
-    if @query().fits_in(rect) and grid.is_clear(rect) { @accounts_for(rect) }
+    if @query().fits_in(rect) and grid.is_clear(rect) { @covers_or_dropped(rect) }
   } by {
     spaces_cover(self, grid, rect)
   }
@@ -132,11 +132,11 @@ pub fn Pool.fill(edit self, grid: Grid) {
       if grid.is_space(space)
           and @query().fits_in(space)
           and space.top <= grid.frame.bottom + sweep.rows_done {
-        @has_met(space)
+        @keeps_or_dropped(space)
       }
     }
 
-    @offer(sweep.advance(grid, 0))
+    @add_if_worth_keeping(sweep.advance(grid, 0))
   }
 }
 
@@ -147,7 +147,7 @@ pub fn Pool.new(grid: Grid, query: Query, capacity: Capacity = max_batches) -> P
   }
 
   claim every rect: Rect {
-    if query.fits_in(rect) and grid.is_clear(rect) { result.accounts_for(rect) }
+    if query.fits_in(rect) and grid.is_clear(rect) { result.covers_or_dropped(rect) }
   }
 
   var pool = Pool { kept: Batches(query), capacity, best_dropped: none }
@@ -167,7 +167,7 @@ pub fn Pool.best(self) -> Placement? {
   claim if result is some(best) { @covers(best.space) and is_best_for(best, @query()) }
 
   claim every space: Rect {
-    if @accounts_for(space) and @query().fits_in(space) {
+    if @covers_or_dropped(space) and @query().fits_in(space) {
       result is some(best) and is_unbeaten_in(best, @query(), space)
     }
   } by {
@@ -190,7 +190,7 @@ fn Pool.add_parts(edit self, spaces: [Rect], zone: Rect, side: Side) {
 }
 
 // Replaces the spaces near a rectangle by their parts that are `gap` or more from it.
-fn Pool.cut(edit self, taken: Rect, gap: Distance) {
+fn Pool.replace_by_parts(edit self, taken: Rect, gap: Distance) {
   claim @query() == (old self).query() and @best_dropped == old @best_dropped
   claim every rect: Rect {
     if @query().fits_in(rect) {
@@ -208,7 +208,8 @@ fn Pool.cut(edit self, taken: Rect, gap: Distance) {
   @add_parts(near, zone, :top)
 }
 
-// Takes out a rectangle, and all that's less than `gap` from it.
+// Takes out a rectangle, and all that's less than `gap` from it. That can leave more spaces than
+// before, so some may have to be dropped.
 pub fn Pool.remove(edit self, taken: Rect, gap: Distance) {
   claim @query() == (old self).query()
   claim every rect: Rect {
@@ -218,13 +219,15 @@ pub fn Pool.remove(edit self, taken: Rect, gap: Distance) {
   }
 
   claim every rect: Rect {
-    if @query().fits_in(rect) and (old self).accounts_for(rect) and rect.is_apart_from(taken, gap) {
-      @accounts_for(rect)
+    if @query().fits_in(rect)
+        and (old self).covers_or_dropped(rect)
+        and rect.is_apart_from(taken, gap) {
+      @covers_or_dropped(rect)
     }
   } by {
     larger_beats(rect)
   }
 
-  @cut(taken, gap)
-  @trim()
+  @replace_by_parts(taken, gap)
+  @drop_excess()
 }

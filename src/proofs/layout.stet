@@ -4,7 +4,7 @@ part of layout
 spec fn is_pool_for(pool: Pool, plan: Plan, spacing: Spacing) -> Bool {
   every rect: Rect {
     if pool.query().fits_in(rect) {
-      if spacing.is_free(plan, rect) { pool.accounts_for(rect) } else { not pool.covers(rect) }
+      if spacing.is_free(plan, rect) { pool.covers_or_dropped(rect) } else { not pool.covers(rect) }
     }
   }
 }
@@ -20,7 +20,7 @@ proof fn best_comes_next(next: Placement?, pool: Pool, plan: Plan, query: Query,
   require if next is some(best) { pool.covers(best.space) and is_best_for(best, pool.query()) }
 
   require every space: Rect {
-    if pool.accounts_for(space) and pool.query().fits_in(space) {
+    if pool.covers_or_dropped(space) and pool.query().fits_in(space) {
       next is some(best) and is_unbeaten_in(best, pool.query(), space)
     }
   }
