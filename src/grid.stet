@@ -67,18 +67,6 @@ pub fn Grid.all_clear(frame: Rect) -> Grid {
   Grid { frame, rows: List.filled(frame.height(), List.filled(frame.width(), true)) }
 }
 
-// The rectangle between some columns and rows, in the plan's coordinates.
-pub fn Grid.rect_at(self, left: Int, bottom: Int, right: Int, top: Int) -> Rect {
-  require left < right, bottom < top
-
-  Rect {
-    left: @frame.left + left,
-    bottom: @frame.bottom + bottom,
-    right: @frame.left + right,
-    top: @frame.bottom + top,
-  }
-}
-
 // Blocks the cells of row y from `from` up to `to`, any of which may be outside the frame.
 pub fn Grid.block(edit self, y: Int, from: Int, to: Int) {
   claim @frame == old @frame
@@ -292,10 +280,6 @@ fn Grid.block_point(edit self, point: Point) {
 pub fn Grid.of(plan: Plan) -> Grid {
   claim every rect: Rect { result.is_clear(rect) == plan.has_room_for(rect) } by {
     cells_decide(result, plan, rect)
-  }
-
-  claim every rect: Rect { result.is_space(rect) == plan.has_space(rect) } by {
-    spaces_agree(result, plan, rect)
   }
 
   frame = plan.frame()

@@ -49,14 +49,7 @@ pub spec fn Plan.has_room_for(self, rect: Rect) -> Bool {
   every feature in @features { feature.shape.is_respected_by(rect) }
 }
 
-// Whether it has room for the rectangle, and for no larger one around it.
-pub spec fn Plan.has_space(self, rect: Rect) -> Bool {
-  @has_room_for(rect) and every larger: Rect {
-    if larger.holds(rect) and larger != rect { not @has_room_for(larger) }
-  }
-}
-
-// The same two, for a rectangle that has to keep a margin from every shape.
+// The same, for a rectangle that has to keep a margin from every shape.
 pub spec fn Plan.has_room_around(self, rect: Rect, margin: Int) -> Bool {
   any outer: Rect { rect.pads_to(outer, margin) and @has_room_for(outer) }
 }

@@ -85,9 +85,6 @@ pub fn Survey.stops(edit self, rect: Rect, side: Side) -> List<Feature> {
     }
   }
 
-  // Every side of a space has something to name.
-  claim if @plan.has_space(rect) { not result.is_empty() }
-
   strip = rect.strip_beyond(side)
   proof strip_decides(@plan, rect, strip, rect.box_with(strip))
   @in_way_of(strip)

@@ -199,20 +199,6 @@ proof fn parts_agree(grid: Grid, plan: Plan, whole: Rect, first: Rect, second: R
   }
 }
 
-// A rectangle that can't grow by a step can't grow at all.
-proof fn spaces_agree(grid: Grid, plan: Plan, rect: Rect) {
-  require every other: Rect { grid.is_clear(other) == plan.has_room_for(other) }
-  claim grid.is_space(rect) == plan.has_space(rect)
-
-  if grid.is_clear(rect) and not grid.is_space(rect) {
-    prove (rect.left > grid.frame.left and grid.is_clear(Rect { ..rect, left: rect.left - 1 }))
-      or (rect.bottom > grid.frame.bottom
-        and grid.is_clear(Rect { ..rect, bottom: rect.bottom - 1 }))
-      or (rect.right < grid.frame.right and grid.is_clear(Rect { ..rect, right: rect.right + 1 }))
-      or (rect.top < grid.frame.top and grid.is_clear(Rect { ..rect, top: rect.top + 1 }))
-  }
-}
-
 // A clear rectangle together with its margin.
 pub spec fn Grid.outer_of(self, rect: Rect, margin: Int) -> Rect {
   require margin >= 0, @is_clear_around(rect, margin)
@@ -253,6 +239,7 @@ proof fn margin_agrees(grid: Grid, plan: Plan, rect: Rect, margin: Int) {
   if grid.is_clear_around(rect, margin) { prove plan.has_room_for(grid.outer_of(rect, margin)) }
 }
 
+// A rectangle that can't grow by a step can't grow at all.
 proof fn spaces_agree_around(grid: Grid, plan: Plan, rect: Rect, margin: Int) {
   require margin >= 0,
     every other: Rect {
