@@ -40,15 +40,6 @@ test "nothing is placed if no first result includes the point" {
   expect layout_of(box, Query { include: point("9,9") }, 0, 9) == ([], false)
 }
 
-test "a side is stopped by the results a gap beyond it, even past its corner" {
-  earlier = [rect(0, 0, 2, 2), rect(0, 7, 2, 9), rect(0, 8, 2, 9), rect(0, 4, 1, 5)].map(
-    it => Placement { rect: it, space: it }
-  )
-  spacing = Spacing { margin: 0, gap: 2, earlier }
-  expect Side.all.map(side => spacing.results_stopping(rect(4, 0, 9, 6), side))
-    == [[0, 1], [], [], []]
-}
-
 type Few = Int where 1 <= it <= 30
 type Small = Int where 0 <= it <= 2
 type Part = Int where 1 <= it <= 4

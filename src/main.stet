@@ -3,12 +3,12 @@ import cli
 import io
 import system
 import ./geometry { Distance, Point }
-import ./layout { Spacing }
 import ./plan { Plan }
 import ./plan_file
 import ./query { Dimensions, Query, Ratio }
 import ./report
 import ./search { Count }
+import ./spacing { Spacing }
 import ./survey { Survey }
 
 // Lists the biggest upright rectangles that fit inside a boundary, among obstacles.

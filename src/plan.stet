@@ -53,9 +53,3 @@ pub spec fn Plan.has_room_for(self, rect: Rect) -> Bool {
 pub spec fn Plan.has_room_around(self, rect: Rect, margin: Int) -> Bool {
   any outer: Rect { rect.pads_to(outer, margin) and @has_room_for(outer) }
 }
-
-pub spec fn Plan.has_space_around(self, rect: Rect, margin: Int) -> Bool {
-  @has_room_around(rect, margin) and every larger: Rect {
-    if larger.holds(rect) and larger != rect { not @has_room_around(larger, margin) }
-  }
-}

@@ -1,10 +1,11 @@
 // Answers the user's question: where the best rectangles are, and what stops each side.
 import ./geometry { Distance, Rect, Side }
-import ./grid { Grid, margins_agree }
-import ./layout { Layout, Spacing, place_all }
+import ./grid { Grid }
+import ./layout { Layout, place_all }
 import ./plan { Feature, Plan }
 import ./query { Query, Ratio, may_lead }
 import ./search { Count, Placement, accounts_for, best_placements, is_ranked }
+import ./spacing { Spacing, margins_agree }
 import ./survey { Survey }
 
 pub fn solve(
@@ -45,13 +46,13 @@ pub fn solve(
   // Each result is the best in a space that can't grow, and no such space is passed over.
   claim is_ranked(result) and result.size <= count
   claim every placement in result {
-    plan.has_space_around(placement.space, margin)
+    Spacing { margin }.has_space(plan, placement.space)
       and query.is_best_in(placement.space, placement.rect, is_centered)
   }
 
   claim every space: Rect {
     every rect: Rect {
-      if plan.has_space_around(space, margin) and query.is_best_in(space, rect, is_centered) {
+      if Spacing { margin }.has_space(plan, space) and query.is_best_in(space, rect, is_centered) {
         accounts_for(result, count, rect)
       }
     }
