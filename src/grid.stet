@@ -20,7 +20,8 @@ pub spec fn Grid.is_clear_at(self, left: Int, bottom: Int, right: Int, top: Int)
     }
 }
 
-// Whether they're clear, and no side could move out by a step.
+// Whether they're clear, and no side could move out by a step. That's all that a sweep can see, and
+// `margins_agree` shows that it comes to the same as `Spacing.has_space`.
 pub spec fn Grid.is_space_at(self, left: Int, bottom: Int, right: Int, top: Int) -> Bool {
   @is_clear_at(left, bottom, right, top)
     and not @is_clear_at(left - 1, bottom, right, top)
@@ -41,13 +42,13 @@ pub spec fn Grid.is_space(self, rect: Rect) -> Bool {
 }
 
 // And for a rectangle together with a margin around it.
-pub spec fn Grid.is_clear_around(self, rect: Rect, margin: Int) -> Bool {
+pub spec fn Grid.is_clear_with_margin(self, rect: Rect, margin: Int) -> Bool {
   (left, right) = (rect.left - @frame.left, rect.right - @frame.left)
   (bottom, top) = (rect.bottom - @frame.bottom, rect.top - @frame.bottom)
   @is_clear_at(left - margin, bottom - margin, right + margin, top + margin)
 }
 
-pub spec fn Grid.is_space_around(self, rect: Rect, margin: Int) -> Bool {
+pub spec fn Grid.is_space_with_margin(self, rect: Rect, margin: Int) -> Bool {
   (left, right) = (rect.left - @frame.left, rect.right - @frame.left)
   (bottom, top) = (rect.bottom - @frame.bottom, rect.top - @frame.bottom)
   @is_space_at(left - margin, bottom - margin, right + margin, top + margin)
@@ -94,7 +95,9 @@ pub fn Grid.block_rect(edit self, zone: Rect) {
 
 // Blocks the cells within a margin of a blocked one, or of the frame.
 pub fn Grid.block_margin(edit self, margin: Distance) {
-  claim every rect: Rect { @is_clear(rect) == (old self).is_clear_around(rect, margin) }
+  claim every rect: Rect {
+    @is_clear(rect) == (old self).is_clear_with_margin(rect, margin)
+  }
 
   if margin == 0 { return }
 

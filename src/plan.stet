@@ -50,6 +50,6 @@ pub spec fn Plan.has_room_for(self, rect: Rect) -> Bool {
 }
 
 // The same, for a rectangle that has to keep a margin from every shape.
-pub spec fn Plan.has_room_around(self, rect: Rect, margin: Int) -> Bool {
+pub spec fn Plan.has_room_with_margin(self, rect: Rect, margin: Int) -> Bool {
   any outer: Rect { rect.pads_to(outer, margin) and @has_room_for(outer) }
 }

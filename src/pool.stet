@@ -13,7 +13,7 @@ import ./cutting { is_left_over, parts_beyond }
 import ./geometry { Distance, Rect, Side }
 import ./grid { Grid }
 import ./query { Query }
-import ./search { Placement, larger_beats, order_is_total, space_around }
+import ./search { Placement, larger_beats, order_is_total, space_holding }
 import ./spaces { Sweep }
 
 // That's about 10 million spaces, or 330 MB.
@@ -136,7 +136,7 @@ pub fn Pool.fill(edit self, grid: Grid) {
       }
     }
 
-    @add_if_worth_keeping(sweep.advance(grid, 0))
+    @add_if_worth_keeping(sweep.advance(grid))
   }
 }
 

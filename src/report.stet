@@ -20,12 +20,12 @@ pub fn solve(
     every feature in plan.features { feature.shape.is_respected_by(placement.rect) }
   }
 
-  claim every placement in result { plan.has_room_around(placement.rect, margin) }
+  claim every placement in result { plan.has_room_with_margin(placement.rect, margin) }
   claim every placement in result { query.allows(placement.rect) }
 
   // Nobody can find a better rectangle than the first, or find any if the list is empty.
   claim every rival: Rect {
-    if plan.has_room_around(rival, margin) and query.allows(rival) {
+    if plan.has_room_with_margin(rival, margin) and query.allows(rival) {
       result.first() is some(first) and may_lead(first.rect, rival, is_centered)
     }
   }
@@ -90,7 +90,7 @@ pub fn lay_out(plan: Plan, query: Query, margin: Distance, gap: Distance, count:
   }
 
   claim every placement in result.placements {
-    plan.has_room_for(placement.rect) and plan.has_room_around(placement.rect, margin)
+    plan.has_room_for(placement.rect) and plan.has_room_with_margin(placement.rect, margin)
   }
 
   // Each has the size and the proportion that were asked for, and the first includes the point.
@@ -116,7 +116,7 @@ pub fn lay_out(plan: Plan, query: Query, margin: Distance, gap: Distance, count:
 
 fn check_against_shapes(plan: Plan, margin: Distance, found: [Placement]) {
   // So no claim rests on this check, which only backs up the proof.
-  proved require every placement in found { plan.has_room_around(placement.space, margin) }
+  proved require every placement in found { plan.has_room_with_margin(placement.space, margin) }
 
   var survey = Survey(plan)
   for placement in found {

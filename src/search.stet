@@ -77,14 +77,14 @@ pub fn best_placements(
 ) -> List<Placement> {
   claim is_ranked(result) and result.size <= count
   claim every placement in result {
-    grid.is_space_around(placement.space, margin)
+    grid.is_space_with_margin(placement.space, margin)
       and query.is_best_in(placement.space, placement.rect, is_centered)
   }
 
   // No space is passed over.
   claim every space: Rect {
     every rect: Rect {
-      if grid.is_space_around(space, margin) and query.is_best_in(space, rect, is_centered) {
+      if grid.is_space_with_margin(space, margin) and query.is_best_in(space, rect, is_centered) {
         accounts_for(result, count, rect)
       }
     }
@@ -92,7 +92,7 @@ pub fn best_placements(
 
   // Nobody can find a better rectangle than the first, whether or not it fills a space.
   claim every rival: Rect {
-    if grid.is_clear_around(rival, margin) and query.allows(rival) {
+    if grid.is_clear_with_margin(rival, margin) and query.allows(rival) {
       result.first() is some(first) and may_lead(first.rect, rival, is_centered)
     }
   }
@@ -100,19 +100,19 @@ pub fn best_placements(
   var sweep = Sweep(grid), found = List<Placement>()
   while sweep.rows_done < grid.rows.size {
     invariant every placement in found {
-      grid.is_space_around(placement.space, margin)
+      grid.is_space_with_margin(placement.space, margin)
         and query.is_best_in(placement.space, placement.rect, is_centered)
     }
 
     invariant every space: Rect {
-      if grid.is_space_around(space, margin)
+      if grid.is_space_with_margin(space, margin)
           and space.top + margin <= grid.frame.bottom + sweep.rows_done {
         is_handled(found, query, is_centered, count, space)
       }
     }
 
     spec before = found
-    spaces = sweep.advance(grid, margin)
+    spaces = sweep.advance_with_margin(grid, margin)
     fits = placements_in(spaces, query, is_centered)
     found.extend(fits)
     proof more_accounts(before, fits, count)

@@ -29,23 +29,36 @@ pub fn Sweep.new(grid: Grid) -> Sweep {
   Sweep { rows_done: 0, heights: List.filled(grid.frame.width(), Size(0)) }
 }
 
-// Moves up a row, and returns the spaces whose top row that is, less the margin on every side. A
-// rectangle can grow just when it and its margin can together, so those are the margin's spaces.
-pub fn Sweep.advance(edit self, grid: Grid, margin: Distance) -> List<Rect> {
+// Moves up a row, and returns the spaces whose top row that is.
+pub fn Sweep.advance(edit self, grid: Grid) -> List<Rect> {
   proved require @is_on(grid), @rows_done < grid.rows.size
   claim @is_on(grid) and @rows_done == old @rows_done + 1
-  claim every rect in result { grid.is_space_around(rect, margin) }
+  claim every rect in result { grid.is_space(rect) }
   claim every rect: Rect {
-    if grid.is_space_around(rect, margin) and rect.top + margin == grid.frame.bottom + @rows_done {
-      result.has(rect)
-    }
-  } by {
-    if grid.is_space_around(rect, margin) { prove grid.is_space(grid.outer_of(rect, margin)) }
+    if grid.is_space(rect) and rect.top == grid.frame.bottom + @rows_done { result.has(rect) }
   }
 
   raise(edit @heights, grid.rows[@rows_done])
   @rows_done += 1
-  spaces = spaces_under(grid, @rows_done, @heights)
+  spaces_under(grid, @rows_done, @heights)
+}
+
+// The same, less a margin on every side. A rectangle can grow just when it and its margin can
+// together, so those are the margin's spaces. spacing.stet says why a layout doesn't use this.
+pub fn Sweep.advance_with_margin(edit self, grid: Grid, margin: Distance) -> List<Rect> {
+  proved require @is_on(grid), @rows_done < grid.rows.size
+  claim @is_on(grid) and @rows_done == old @rows_done + 1
+  claim every rect in result { grid.is_space_with_margin(rect, margin) }
+  claim every rect: Rect {
+    if grid.is_space_with_margin(rect, margin)
+        and rect.top + margin == grid.frame.bottom + @rows_done {
+      result.has(rect)
+    }
+  } by {
+    if grid.is_space_with_margin(rect, margin) { prove grid.is_space(grid.outer_of(rect, margin)) }
+  }
+
+  spaces = @advance(grid)
   if margin == 0 { spaces } else { spaces.filter_map(space => space.inset(margin)) }
 }
 

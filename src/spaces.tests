@@ -13,7 +13,7 @@ fn in_order(spaces: [Rect]) -> List<Rect> {
 
 fn all_spaces(grid: Grid, margin: Distance = 0) -> List<Rect> {
   var sweep = Sweep(grid), spaces = List<Rect>()
-  while sweep.rows_done < grid.rows.size { spaces.append(sweep.advance(grid, margin)) }
+  while sweep.rows_done < grid.rows.size { spaces.append(sweep.advance_with_margin(grid, margin)) }
   in_order(spaces)
 }
 

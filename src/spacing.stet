@@ -1,4 +1,10 @@
 // Says which rectangles are free, for a plain list and for a layout.
+//
+// There's one rule for the margin, `Plan.has_room_with_margin`, and there are two ways to keep it:
+// - A list takes it off each space that the sweep finds, in `Sweep.advance_with_margin`. That costs
+//   next to nothing, where blocking it in the grid would double the time for a large, open plan.
+// - A layout blocks it in the grid, in `Spacing.free_cells`, and then blocks its earlier results
+//   there too. Taking it off each space would keep the margin from those as well as the gap.
 part proofs/spacing
 
 import ./geometry { Distance, Rect, Side }
@@ -20,7 +26,7 @@ pub spec fn Spacing.results_too_close_to(self, rect: Rect) -> [Int] {
 }
 
 pub spec fn Spacing.is_free(self, plan: Plan, rect: Rect) -> Bool {
-  plan.has_room_around(rect, @margin) and @keeps_gap(rect)
+  plan.has_room_with_margin(rect, @margin) and @keeps_gap(rect)
 }
 
 // What the user means by a space: a free rectangle that no larger free one holds.

@@ -25,7 +25,7 @@ pub fn Survey.new(plan: Plan) -> Survey {
   Survey { plan, districts: Map() }
 }
 
-fn district_around(rect: Rect, step: Int) -> Rect {
+fn district_holding(rect: Rect, step: Int) -> Rect {
   require step > 0
   claim result.holds(rect)
 
@@ -48,7 +48,7 @@ fn Survey.find_blocking(edit self, rect: Rect, step: Int) -> List<Int> {
     return every_index.filter(index => features[index].shape.blocks(rect))
   }
 
-  district = district_around(rect, step)
+  district = district_holding(rect, step)
   if not @districts.has(district) {
     indexes = @find_blocking(district, step * 4)
     @districts[district] = indexes

@@ -201,7 +201,7 @@ proof fn parts_agree(grid: Grid, plan: Plan, whole: Rect, first: Rect, second: R
 
 // A clear rectangle together with its margin.
 pub spec fn Grid.outer_of(self, rect: Rect, margin: Int) -> Rect {
-  require margin >= 0, @is_clear_around(rect, margin)
+  require margin >= 0, @is_clear_with_margin(rect, margin)
   claim rect.pads_to(result, margin) and @is_clear(result)
 
   Rect {
@@ -266,5 +266,7 @@ proof fn cells_give_margin(before: Grid, after: Grid, margin: Int) {
     every x, is_clear in row { is_clear == before.has_margin_at(x, y, margin) }
   }
 
-  claim every rect: Rect { after.is_clear(rect) == before.is_clear_around(rect, margin) }
+  claim every rect: Rect {
+    after.is_clear(rect) == before.is_clear_with_margin(rect, margin)
+  }
 }

@@ -18,7 +18,7 @@ proof fn spaces_cover(pool: Pool, grid: Grid, rect: Rect) {
   claim if pool.query().fits_in(rect) and grid.is_clear(rect) { pool.covers_or_dropped(rect) }
 
   if pool.query().fits_in(rect) and grid.is_clear(rect) {
-    prove pool.keeps_or_dropped(space_around(grid, 0, rect))
+    prove pool.keeps_or_dropped(space_holding(grid, 0, rect))
     larger_beats(rect)
   }
 }

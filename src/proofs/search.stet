@@ -94,30 +94,30 @@ spec fn is_handled(
 }
 
 // Any clear rectangle grows into a space.
-pub spec fn space_around(grid: Grid, margin: Int, rect: Rect) -> Rect {
-  require margin >= 0, grid.is_clear_around(rect, margin)
+pub spec fn space_holding(grid: Grid, margin: Int, rect: Rect) -> Rect {
+  require margin >= 0, grid.is_clear_with_margin(rect, margin)
   decreases (rect.left - grid.frame.left)
     + (rect.bottom - grid.frame.bottom)
     + (grid.frame.right - rect.right)
     + (grid.frame.top - rect.top)
-  claim grid.is_space_around(result, margin) and result.holds(rect)
+  claim grid.is_space_with_margin(result, margin) and result.holds(rect)
 
   (left, right) = (rect.left - grid.frame.left - margin, rect.right - grid.frame.left + margin)
   (bottom, top) = (rect.bottom - grid.frame.bottom - margin, rect.top - grid.frame.bottom + margin)
   if grid.is_clear_at(left - 1, bottom, right, top) {
-    return space_around(grid, margin, Rect { ..rect, left: rect.left - 1 })
+    return space_holding(grid, margin, Rect { ..rect, left: rect.left - 1 })
   }
 
   if grid.is_clear_at(left, bottom - 1, right, top) {
-    return space_around(grid, margin, Rect { ..rect, bottom: rect.bottom - 1 })
+    return space_holding(grid, margin, Rect { ..rect, bottom: rect.bottom - 1 })
   }
 
   if grid.is_clear_at(left, bottom, right + 1, top) {
-    return space_around(grid, margin, Rect { ..rect, right: rect.right + 1 })
+    return space_holding(grid, margin, Rect { ..rect, right: rect.right + 1 })
   }
 
   if grid.is_clear_at(left, bottom, right, top + 1) {
-    return space_around(grid, margin, Rect { ..rect, top: rect.top + 1 })
+    return space_holding(grid, margin, Rect { ..rect, top: rect.top + 1 })
   }
 
   rect
@@ -133,22 +133,24 @@ proof fn handled_is_complete(
 ) {
   require is_ranked(list)
   require every space: Rect {
-    if grid.is_space_around(space, margin) { is_handled(list, query, is_centered, count, space) }
+    if grid.is_space_with_margin(space, margin) {
+      is_handled(list, query, is_centered, count, space)
+    }
   }
 
   claim every space: Rect {
     every rect: Rect {
-      if grid.is_space_around(space, margin) and query.is_best_in(space, rect, is_centered) {
+      if grid.is_space_with_margin(space, margin) and query.is_best_in(space, rect, is_centered) {
         accounts_for(list, count, rect)
       }
     }
   }
 
   claim every rival: Rect {
-    if grid.is_clear_around(rival, margin) and query.allows(rival) {
+    if grid.is_clear_with_margin(rival, margin) and query.allows(rival) {
       list.first() is some(first) and may_lead(first.rect, rival, is_centered)
     }
   } by {
-    prove is_handled(list, query, is_centered, count, space_around(grid, margin, rival))
+    prove is_handled(list, query, is_centered, count, space_holding(grid, margin, rival))
   }
 }
