@@ -8,6 +8,7 @@ import ./plan_file
 import ./query { Dimensions, Query, Ratio }
 import ./report
 import ./search { Count }
+import ./solver
 import ./spacing { Spacing }
 import ./survey { Survey }
 
@@ -96,7 +97,7 @@ fn print_help(lines: [LogLine]) -> u8 {
 
 // Returns false, and prints nothing, if nothing fits.
 fn print_list(plan: Plan, query: Query, margin: Distance, is_centered: Bool, count: Count) -> Bool {
-  found = report.solve(plan, query, margin, is_centered, count)
+  found = solver.solve(plan, query, margin, is_centered, count)
   if found.is_empty() { return false }
 
   io.with_stdout(print => {
@@ -111,7 +112,7 @@ fn print_list(plan: Plan, query: Query, margin: Distance, is_centered: Bool, cou
 
 // Returns false, and prints nothing, if nothing fits.
 fn print_layout(plan: Plan, query: Query, margin: Distance, gap: Distance, count: Count) -> Bool {
-  found = report.lay_out(plan, query, margin, gap, count)
+  found = solver.lay_out(plan, query, margin, gap, count)
   if found.placements.is_empty() { return false }
 
   io.with_stdout(print => {
@@ -129,14 +130,14 @@ fn print_layout(plan: Plan, query: Query, margin: Distance, gap: Distance, count
 
 fn main() -> u8 {
   // The search is for just what was asked, in the plan that was read.
-  claim before report.solve(searched, asked, margin, is_centered, count) {
+  claim before solver.solve(searched, asked, margin, is_centered, count) {
     (any plan_file.read(_) returned given { given == searched })
       and any cli.read<Options>(_, _, _, _, _) returned given {
         given.asks_for(asked, margin, is_centered, none, count)
       }
   }
 
-  claim before report.lay_out(searched, asked, margin, gap, count) {
+  claim before solver.lay_out(searched, asked, margin, gap, count) {
     (any plan_file.read(_) returned given { given == searched })
       and any cli.read<Options>(_, _, _, _, _) returned given {
         given.asks_for(asked, margin, false, gap, count)
@@ -144,20 +145,20 @@ fn main() -> u8 {
   }
 
   // Before a search, the user is told exactly when both of the ratio's lowest terms are above 10.
-  claim before report.solve(_, asked, _, _, _) {
+  claim before solver.solve(_, asked, _, _, _) {
     (io.print_error called) == has_coarse_ratio(asked)
   }
 
-  claim before report.lay_out(_, asked, _, _, _) {
+  claim before solver.lay_out(_, asked, _, _, _) {
     (io.print_error called) == has_coarse_ratio(asked)
   }
 
   // It says that nothing fits exactly when the search found nothing.
-  claim every report.solve(_, _, _, _, _) returned placements {
+  claim every solver.solve(_, _, _, _, _) returned placements {
     (result == nothing_fits) == placements.is_empty()
   }
 
-  claim every report.lay_out(_, _, _, _, _) returned found {
+  claim every solver.lay_out(_, _, _, _, _) returned found {
     (result == nothing_fits) == found.placements.is_empty()
   }
 
