@@ -2,15 +2,15 @@
 import cli
 import io
 import system
+import ./answer { Answer }
 import ./geometry { Distance, Point }
+import ./layout { Layout }
 import ./plan { Plan }
 import ./plan_file
 import ./query { Dimensions, Query, Ratio }
 import ./report
 import ./search { Count }
 import ./solver
-import ./spacing { Spacing }
-import ./survey { Survey }
 
 // Lists the biggest upright rectangles that fit inside a boundary, among obstacles.
 //
@@ -95,37 +95,18 @@ fn print_help(lines: [LogLine]) -> u8 {
   0
 }
 
-// Returns false, and prints nothing, if nothing fits.
-fn print_list(plan: Plan, query: Query, margin: Distance, is_centered: Bool, count: Count) -> Bool {
-  found = solver.solve(plan, query, margin, is_centered, count)
-  if found.is_empty() { return false }
+fn find_answer(plan: Plan, query: Query, options: Options) -> Answer {
+  claim result.has_spaces_in(plan)
 
-  io.with_stdout(print => {
-    var survey = Survey(plan)
-    for index, placement in found {
-      print(report.describe(edit survey, index + 1, placement, Spacing { margin }))
-    }
-  })
-
-  true
-}
-
-// Returns false, and prints nothing, if nothing fits.
-fn print_layout(plan: Plan, query: Query, margin: Distance, gap: Distance, count: Count) -> Bool {
-  found = solver.lay_out(plan, query, margin, gap, count)
-  if found.placements.is_empty() { return false }
-
-  io.with_stdout(print => {
-    var survey = Survey(plan)
-    for index, placement in found.placements {
-      spacing = Spacing { margin, gap, earlier: found.placements[..index] }
-      print(report.describe(edit survey, index + 1, placement, spacing))
-    }
-
-    print(report.describe_total(found))
-  })
-
-  true
+  margin = options.margin else 0
+  if options.apart is some(gap) {
+    Layout { placements, has_room_for_more } =
+      take solver.lay_out(plan, query, margin, gap, options.top)
+    Answer { placements, margin, kind: :layout(gap, has_room_for_more) }
+  } else {
+    placements = solver.solve(plan, query, margin, options.center, options.top)
+    Answer { placements, margin, kind: :list }
+  }
 }
 
 fn main() -> u8 {
@@ -182,21 +163,18 @@ fn main() -> u8 {
     size: options.size,
   }
 
-  margin = options.margin else 0
   if query.ratio is some(ratio) and ratio.is_coarse() {
     io.print_error("freerect: {report.describe_multiples(ratio)}")
   }
 
-  has_results = {
-    if options.apart is some(gap) {
-      print_layout(plan, query, margin, gap, options.top)
-    } else {
-      print_list(plan, query, margin, options.center, options.top)
-    }
-  } catch e {
+  answer = find_answer(plan, query, options)
+  if answer.placements.is_empty() {
+    return complain(nothing_fits, report.describe_nothing(query, options.margin))
+  }
+
+  io.with_stdout(print => report.write_answer(answer, plan, print)) catch e {
     return complain_of_lost_output(e)
   }
 
-  if has_results { return 0 }
-  complain(nothing_fits, report.describe_nothing(query, options.margin))
+  0
 }

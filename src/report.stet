@@ -1,6 +1,7 @@
 // Puts answers and messages into words.
+import ./answer { Answer }
 import ./geometry { Distance, Rect, Side }
-import ./layout { Layout }
+import ./plan { Plan }
 import ./query { Query, Ratio }
 import ./search { Placement }
 import ./solver { stops_of }
@@ -24,12 +25,7 @@ fn stops_text(edit survey: Survey, space: Rect, side: Side, spacing: Spacing) ->
 }
 
 // One entry of the list. Positions start at 1.
-pub fn describe(
-  edit survey: Survey,
-  position: Int,
-  placement: Placement,
-  spacing: Spacing,
-) -> Text {
+fn describe(edit survey: Survey, position: Int, placement: Placement, spacing: Spacing) -> Text {
   proved require spacing.has_space(survey.plan, placement.space)
   claim survey.plan == old survey.plan
 
@@ -45,10 +41,24 @@ pub fn describe(
 }
 
 // The last line of a layout.
-pub fn describe_total(layout: Layout) -> Text {
-  area = layout.placements.sum(placement => placement.rect.area())
-  more = if layout.has_room_for_more { "More would fit" } else { "No more would fit beside these" }
-  "Placed {layout.placements.size}, total area {area}. {more}.\n"
+fn describe_total(placements: [Placement], has_room_for_more: Bool) -> Text {
+  area = placements.sum(placement => placement.rect.area())
+  more = if has_room_for_more { "More would fit" } else { "No more would fit beside these" }
+  "Placed {placements.size}, total area {area}. {more}.\n"
+}
+
+// A list can be very long, so it's passed to `print` an entry at a time.
+pub fn write_answer<E>(answer: Answer, plan: Plan, print: fn([u8]) fails E) {
+  proved require answer.has_spaces_in(plan)
+
+  var survey = Survey(plan)
+  for index, placement in answer.placements {
+    print(describe(edit survey, index + 1, placement, answer.spacing_at(index)))
+  }
+
+  if answer.kind is :layout(_, has_room_for_more) {
+    print(describe_total(answer.placements, has_room_for_more))
+  }
 }
 
 pub fn describe_multiples(ratio: Ratio) -> Text {
