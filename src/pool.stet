@@ -8,7 +8,7 @@
 // pool filled again.
 part proofs/pool
 
-import ./batches { Batches, is_best_for, is_unbeaten_in }
+import ./batches { Batches, better_is_unbeaten, is_as_good, is_best_for, is_unbeaten_in }
 import ./cutting { is_left_over, parts_beyond }
 import ./geometry { Distance, Rect, Side }
 import ./grid { Grid }
@@ -57,7 +57,22 @@ fn Pool.drop_excess(edit self) {
   if @kept.count() <= @capacity { return }
 
   best = @kept.drop_worst(@capacity - @capacity / 8)
-  if @best_dropped is not some(earlier) or best.rank() < earlier.rank() { @best_dropped = best }
+  better = better_of(best, @best_dropped)
+  proof better_is_unbeaten(better, best, @query())
+  if @best_dropped is some(earlier) {
+    proof better_is_unbeaten(better, earlier, @query())
+  }
+
+  @best_dropped = better
+}
+
+fn better_of(best: Placement, earlier: Placement?) -> Placement {
+  claim result == best or result == earlier
+  claim is_as_good(result, best) and (earlier is not some(other) or is_as_good(result, other))
+
+  other = earlier else return best
+  proof order_is_total(best.rect, other.rect)
+  if best.rank() < other.rank() { best } else { other }
 }
 
 fn gives_better(space: Rect, query: Query, other: Placement) -> Bool {

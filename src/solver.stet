@@ -5,7 +5,7 @@ part proofs/solver
 import ./geometry { Distance, Rect, Side }
 import ./grid { Grid }
 import ./layout { Layout, place_all }
-import ./plan { Feature, Plan }
+import ./plan { Feature, Plan, margin_leaves_room }
 import ./query { Query, may_lead }
 import ./search { Count, Placement, accounts_for, best_placements, is_ranked }
 import ./spacing { Spacing, margins_agree }
@@ -99,6 +99,7 @@ pub fn lay_out(plan: Plan, query: Query, margin: Distance, gap: Distance, count:
     Spacing { margin, gap, earlier: result.placements }.admits(plan, query, rect)
   }
 
+  proof margin_leaves_room(plan, margin)
   layout = place_all(plan, query, margin, gap, count)
   check_against_shapes(plan, margin, layout.placements)
   layout

@@ -6,7 +6,7 @@
 part proofs/survey
 
 import ./geometry { Rect, Side, Spot }
-import ./plan { Feature, Plan, Shape, parts_respect }
+import ./plan { Feature, Plan, inner_is_respected, parts_respect }
 
 const finest_step = 64
 const coarsest_step = 1024

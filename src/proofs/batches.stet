@@ -17,9 +17,10 @@ proof fn one_more_batch(batches: [Batch], batch: Batch) {
   }
 }
 
-pub proof fn better_is_unbeaten(better: Placement, worse: Placement, query: Query, space: Rect) {
-  claim if is_as_good(better, worse) and is_unbeaten_in(worse, query, space) {
-    is_unbeaten_in(better, query, space)
+pub proof fn better_is_unbeaten(better: Placement, worse: Placement, query: Query) {
+  require is_as_good(better, worse)
+  claim every space: Rect {
+    if is_unbeaten_in(worse, query, space) { is_unbeaten_in(better, query, space) }
   }
 }
 
@@ -43,7 +44,7 @@ proof fn worst_can_go(batches: [Batch], sorted: [Batch], kept: Int, query: Query
     prove every i in kept..sorted.size {
       if sorted[i].spaces.has(space) { is_unbeaten_in(sorted[kept].best, query, space) }
     } by {
-      better_is_unbeaten(sorted[kept].best, sorted[i].best, query, space)
+      better_is_unbeaten(sorted[kept].best, sorted[i].best, query)
     }
   }
 }

@@ -25,11 +25,6 @@ proof fn strip_decides(plan: Plan, rect: Rect, strip: Rect, grown: Rect) {
   )
 }
 
-proof fn inner_is_respected(shape: Shape, outer: Rect, inner: Rect) {
-  require outer.holds(inner)
-  claim if shape.is_respected_by(outer) { shape.is_respected_by(inner) }
-}
-
 proof fn district_is_enough(features: [Feature], district: Rect, rect: Rect, count: Int) {
   require district.holds(rect), 0 <= count <= features.size
   claim range_list(0, count)
