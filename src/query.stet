@@ -118,8 +118,9 @@ fn Query.largest_in(self, space: Rect) -> (Int, Int)? {
   if scale == 0 { none } else { (scale * ratio.width, scale * ratio.height) }
 }
 
-// The best rectangle in a space that meets the conditions, if any does.
-pub fn Query.fit(self, space: Rect, is_centered: Bool = false) -> Rect? {
+// The best rectangle in a space that meets the conditions, if any does. It's inlined because a
+// search calls it for each of many millions of spaces.
+pub inline fn Query.fit(self, space: Rect, is_centered: Bool = false) -> Rect? {
   claim if result is some(rect) { @is_best_in(space, rect, is_centered) }
   claim if result is none {
     every other: Rect { not (space.holds(other) and @allows(other)) }
