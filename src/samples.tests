@@ -32,6 +32,16 @@ pub fn as_written(shape: Shape) -> (Text, List<Point>) {
   }
 }
 
+pub fn plan_text(plan: Plan) -> Text {
+  var text = ""
+  for feature in plan.features {
+    (keyword, points) = as_written(feature.shape)
+    text.add("{keyword} {feature.name}: {points.map(point => "{point}").join(" ")}\n")
+  }
+
+  text
+}
+
 // Generated shapes lie within this many cells of 0.
 pub const reach = 4
 
