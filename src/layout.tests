@@ -2,7 +2,7 @@ import ./exact_model
 import ./model
 import ./plan_file
 import ./query { Dimensions, Ratio }
-import ./samples { any_point_in, any_rough_plan, any_site, point, rect }
+import ./samples { Part, SmallDistance, any_point_in, any_rough_plan, any_site, point, rect }
 
 fn layout_of(
   plan_text: Str,
@@ -40,19 +40,16 @@ test "nothing is placed if no first result includes the point" {
   expect layout_of(box, Query { include: point("9,9") }, 0, 9) == ([], false)
 }
 
-type Few = Int where 1 <= it <= 30
-type Small = Int where 0 <= it <= 2
-type Part = Int where 1 <= it <= 4
-
-type Batches = Int where 2 <= it <= 12
+type LayoutLength = Int where 1 <= it <= 30
+type FewBatches = Int where 2 <= it <= 12
 
 test "a layout is the model's, however few spaces it keeps" (
   dents: u8,
-  count: Few,
-  gap: Small,
-  margin: Small,
+  count: LayoutLength,
+  gap: SmallDistance,
+  margin: SmallDistance,
   parts: (Part, Part),
-  few_batches: Batches,
+  few_batches: FewBatches,
 ) {
   site = any_site()
   plan = any_rough_plan(site, dents)

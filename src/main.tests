@@ -5,7 +5,9 @@ import server/scenarios { CommandResult, run_command }
 import ./exact_model
 import ./model
 import ./model_output { expected_list, expected_total }
-import ./samples { any_plan, any_point, any_point_in, any_rough_plan, any_site, plan_text }
+import ./samples {
+  Part, SmallDistance, any_plan, any_point, any_point_in, any_rough_plan, any_site, plan_text,
+}
 
 pub const room = """
   boundary 0,0 12,0 10,6 0,6
@@ -58,7 +60,6 @@ test "the whole output is the model's" (extra_corners: u8, has_point: Bool, has_
 }
 
 type Top = Int where 1 <= it <= 40
-type Part = Int where 1 <= it <= 4
 type Setback = Int where 1 <= it <= 2
 
 test "the whole output is the exact model's, on rough plans" (
@@ -112,13 +113,11 @@ test "the whole output is the exact model's, on rough plans" (
   })
 }
 
-type Small = Int where 0 <= it <= 2
-
 test "a whole layout is the exact model's, on rough plans" (
   dents: u8,
   top: Top,
-  gap: Small,
-  margin: Small,
+  gap: SmallDistance,
+  margin: SmallDistance,
   parts: (Part, Part),
 ) with scenarios {
   site = any_site()

@@ -3,7 +3,7 @@ import ./batches { spaces_in }
 import ./exact_model
 import ./model
 import ./query { Dimensions }
-import ./samples { any_rough_plan, any_site, rect }
+import ./samples { SmallDistance, any_rough_plan, any_site, rect }
 
 fn Pool.spaces(self) -> Set<Rect> { spaces_in(@kept) }
 
@@ -40,10 +40,8 @@ test "a full pool drops its worst spaces, and needs filling once the better ones
   expect pool.needs_filling()
 }
 
-type Gap = Int where 0 <= it <= 2
-
 // Keeping parts that could grow would change no answer, but would make long layouts slow.
-test "whatever is taken, the spaces are just the model's" (dents: u8, gap: Gap) {
+test "whatever is taken, the spaces are just the model's" (dents: u8, gap: SmallDistance) {
   site = any_site()
   plan = any_rough_plan(site, dents)
   var pool = Pool(Grid.of(plan), Query {}), free = exact_model.clear_rects(plan, site)

@@ -4,6 +4,12 @@ import ./geometry { Point, Rect, cell_size }
 import ./plan { Feature, Plan, Shape }
 import ./polygon { Polygon }
 
+// A side of a generated size, or a term of a generated ratio.
+pub type Part = Int where 1 <= it <= 4
+
+// A generated gap or margin, which is small enough to leave some room in a generated plan.
+pub type SmallDistance = Int where 0 <= it <= 2
+
 pub fn point(text: Str) -> Point { Point.read(text) else panic("a test's point is mistyped") }
 
 // Reads corners such as "0,0 4,0 0,4".

@@ -1,7 +1,7 @@
 import ./model
 import ./plan_file
 import ./query { Ratio }
-import ./samples { any_plan, any_point, point, rect }
+import ./samples { Part, any_plan, any_point, point, rect }
 
 fn best(
   plan_text: Str,
@@ -58,25 +58,11 @@ test "spaces that share a corner give a centered rectangle each" {
     == [rect(1, 0, 3, 2), rect(0, 3, 2, 5)]
 }
 
-type Few = Int where 1 <= it <= 12
-type Part = Int where 1 <= it <= 4
+type ListLength = Int where 1 <= it <= 12
 
-test "the list is the start of the model's" (extra_corners: u8, count: Few, parts: (Part, Part)) {
-  plan = any_plan(extra_corners)
-  for include in [none, some(any_point())] {
-    for ratio in [none, some(Ratio(parts.0, parts.1))] {
-      query = Query { include, ratio }
-      found = best_placements(Grid.of(plan), query, count)
-      expect found == model.placements(model.clear_rects(plan), query).first_items(count)
-      expect found.first()?.rect
-        == model.clear_rects(plan).first_where(it => model.qualifies(it, query))
-    }
-  }
-}
-
-test "a centered list is the start of the model's, and starts with as large a rectangle" (
+test "a list is the start of the model's, and centering keeps its first area" (
   extra_corners: u8,
-  count: Few,
+  count: ListLength,
   parts: (Part, Part),
 ) {
   plan = any_plan(extra_corners)
@@ -84,10 +70,12 @@ test "a centered list is the start of the model's, and starts with as large a re
   for include in [none, some(any_point())] {
     for ratio in [none, some(Ratio(parts.0, parts.1))] {
       query = Query { include, ratio }
-      found = best_placements(grid, query, count, is_centered: true)
-      expect found == model.placements(clear, query, is_centered: true).first_items(count)
-      expect found.first().map(first => first.rect.area())
-        == best_placements(grid, query, 1).first().map(first => first.rect.area())
+      plain = best_placements(grid, query, count)
+      centered = best_placements(grid, query, count, is_centered: true)
+      expect plain == model.placements(clear, query).first_items(count)
+      expect centered == model.placements(clear, query, is_centered: true).first_items(count)
+      expect plain.first()?.rect == clear.first_where(it => model.qualifies(it, query))
+      expect centered.first()?.rect.area() == best_placements(grid, query, 1).first()?.rect.area()
     }
   }
 }

@@ -19,8 +19,8 @@ test "a near miss is no contact, even at the largest coordinates" {
   expect outline("-1e9,-1e9 1e9,1e9 -1e9,1e9 0,0 -1e9,0") fails :meets_itself(_, _)
 }
 
-type Small = Int where 0 <= it <= 4
-type Corners = List<(Small, Small)> where 3 <= it.size <= 7
+type Coordinate = Int where 0 <= it <= 4
+type Corners = List<(Coordinate, Coordinate)> where 3 <= it.size <= 7
 
 // Solves a + s (b - a) = c + t (d - c) for s and t between 0 and 1, with no code from `meets`.
 fn segments_share_a_point(a: Point, b: Point, c: Point, d: Point) -> Bool {
