@@ -4,6 +4,8 @@
 #
 #   PROGRAM=$PWD/out/freerect slow/layout_memory.sh
 set -eu
+. "$(dirname "$0")/../test/helpers.sh"
+
 folder=$(mktemp -d)
 trap 'rm -r "$folder"' EXIT
 cd "$folder"
@@ -21,14 +23,13 @@ expect_layout() {
   [ "$(cksum < out | cut -d ' ' -f 1)" = "$expected" ] || { echo "the layout differs"; exit 1; }
 }
 
-# A field of 180 by 60 metres, in cm.
-echo "boundary 0,0 13789,11570 9932,16166 -3857,4596" > field
+field > field
 expect_layout 3434496517 field --apart 0 --top 1
 expect_layout 27525234 field --apart 0 --top 300
 expect_layout 3232763165 field --size 113x172 --apart 2 --top 300
 
-# A diagonal band, as wide and as high as a boundary may be.
-echo "boundary 0,0 10000,0 20000,10000 20000,20000 10000,20000 0,10000" > band
+# This is as wide and as high as a boundary may be.
+band 20000 > band
 expect_layout 3226844119 band --apart 0 --top 1
 expect_layout 3583101961 band --apart 0 --top 300
 expect_layout 1871484424 band --size 113x172 --apart 2 --top 300
@@ -38,8 +39,5 @@ expect_layout 647677957 field --ratio 16:9 --apart 2 --margin 7 --top 300
 expect_layout 4083750685 band --ratio 1:1 --apart 5 --margin 30 --include 15000,12000 --top 300
 expect_layout 2489099638 band --size 500x500 --apart 2 --top 300
 
-# Thin diagonal obstacles leave tiny spaces, nearly all tied.
-echo "boundary 0,0 12000,0 12000,12000 0,12000" > stripes
-awk 'BEGIN { for (x = -12000; x < 12000; x += 4)
-  printf "obstacle %d,0 %d,12000 %d.1,12000\n", x, x + 12000, x + 12000 }' >> stripes
+stripes 12000 > stripes
 expect_layout 4277533321 stripes --apart 1 --top 300

@@ -1,16 +1,14 @@
 #!/bin/sh
-# Has the built program, $PROGRAM, make layouts on full-size plans. None should need more than a
-# few seconds, so the time limit only catches work such as a new search for each result.
+# Makes layouts on full-size plans. The time limit catches work such as a search for each result.
 set -eu
-limit=30
+. "$(dirname "$0")/helpers.sh"
 
 # Takes a plan, a gap, how many results to expect and other options. Checks that every two results
 # are the gap apart, and that the last line adds them up.
 expect_layout() {
   plan=$1 gap=$2 count=$3
   shift 3
-  timeout "$limit" "$PROGRAM" "$plan" --apart "$gap" "$@" > out \
-    || { echo "$plan $*: failed, or took over $limit s"; exit 1; }
+  run_in_time "$plan" --apart "$gap" "$@"
   awk -F '[ ,]+' -v gap="$gap" -v count="$count" '
     /^[0-9]/ { n++; l[n] = $8; b[n] = $9; r[n] = $11; t[n] = $12; area += ($11 - $8) * ($12 - $9) }
     { last = $0 }
@@ -30,8 +28,7 @@ expect_line() {
 }
 
 # A square roof takes 22 rows of 34 panels.
-square="boundary 0,0 4000,0 4000,4000 0,4000"
-echo "$square" > roof
+square 4000 > roof
 expect_layout roof 2 300 --size 113x172 --margin 3 --top 300
 expect_line "300. 113 x 172, area 19436, from 3108,1395 to 3221,1567"
 expect_line "Placed 300, total area 5830800. More would fit."
@@ -39,37 +36,31 @@ expect_layout roof 2 748 --size 113x172 --margin 3 --top 9999
 expect_line "Placed 748, total area 14538128. No more would fit beside these."
 
 # The square in a diamond leaves four equal triangles, and the lowest goes first.
-echo "boundary 2000,0 4000,2000 2000,4000 0,2000" > diamond
+diamond 4000 > diamond
 expect_layout diamond 0 300 --top 300
 expect_line "2. 1000 x 500, area 500000, from 1500,500 to 2500,1000"
 expect_line "5. 1000 x 500, area 500000, from 1500,3000 to 2500,3500"
 
-# A wide slanted band has millions of spaces, and one result can cut into most of them.
-echo "boundary 0,0 2000,0 4000,2000 4000,4000 2000,4000 0,2000" > band
+band 4000 > band
 expect_layout band 0 300 --top 300
 expect_line "2. 2000 x 2000, area 4000000, from 2000,2000 to 4000,4000"
 expect_layout band 2 300 --size 113x172 --margin 3 --top 300
 
-# Thin diagonal obstacles leave millions of tiny spaces, nearly all tied.
-echo "$square" > stripes
-awk 'BEGIN { for (x = -4000; x < 4000; x += 4)
-  printf "obstacle %d,0 %d,4000 %d.1,4000\n", x, x + 4000, x + 4000 }' >> stripes
+stripes 4000 > stripes
 expect_layout stripes 1 300 --top 300
 expect_line "Placed 300, total area 600. More would fit."
 
-# Points every 10 cells leave lanes both ways, so each upright result cuts all the level ones.
-echo "$square" > orchard
-awk 'BEGIN { for (x = 5; x < 4000; x += 10) for (y = 5; y < 4000; y += 10)
-  printf "point %d.5,%d.5\n", x, y }' >> orchard
+# In an orchard, each upright result cuts all the level lanes.
+orchard 4000 > orchard
 expect_layout orchard 3 300 --margin 1 --top 300
 expect_line "300. 7 x 3998, area 27986, from 2997,1 to 3004,3999"
 
 # These two have more spaces than a layout keeps. slow/layout_memory.sh measures their memory.
 limit=90
-echo "boundary 0,0 13789,11570 9932,16166 -3857,4596" > field
+field > field
 expect_layout field 0 300 --top 300
 expect_line "Placed 300, total area 106133529. More would fit."
 
-echo "boundary 0,0 10000,0 20000,10000 20000,20000 10000,20000 0,10000" > widest
-expect_layout widest 2 300 --size 113x172 --top 300
+band 20000 > large_band
+expect_layout large_band 2 300 --size 113x172 --top 300
 expect_line "300. 113 x 172, area 19436, from 3565,522 to 3678,694"

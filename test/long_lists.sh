@@ -1,12 +1,12 @@
 #!/bin/sh
-# Has the built program, $PROGRAM, make long lists for crowded plans. None should need more than a
-# few seconds, so the time limit only catches work that grows with the results times the shapes.
+# Makes long lists for crowded plans. The time limit catches work that grows with the results times
+# the shapes.
 set -eu
+. "$(dirname "$0")/helpers.sh"
 
 # Takes a plan, how many results to list, and the last one's entry with its lines joined.
 expect_list() {
-  timeout 30 "$PROGRAM" "$1" --top "$2" > out \
-    || { echo "$1: failed, or took over 30 s"; exit 1; }
+  run_in_time "$1" --top "$2"
   last=$(tail -n 5 out | tr -s ' \n' ' ')
   if [ "$last" != "$2. $3 " ]; then
     echo "$1: expected $2. $3, but got $last"
@@ -14,10 +14,8 @@ expect_list() {
   fi
 }
 
-square="boundary 0,0 4000,0 4000,4000 0,4000"
-
 # A chessboard of 16 x 16 squares, whose 31,250 white ones are the spaces.
-echo "$square" > board
+square 4000 > board
 awk 'BEGIN { for (y = 0; y < 4000; y += 16) for (x = y % 32; x < 4000; x += 32)
   printf "obstacle %d,%d %d,%d %d,%d %d,%d\n", x, y, x + 16, y, x + 16, y + 16, x, y + 16 }' \
   >> board
@@ -28,7 +26,7 @@ bottom: obstacle (line 31126) top: boundary (line 1)"
 # The answers from here on are from a slower search, which tried every shape for every side.
 
 # Scattered points, whose spaces have all proportions.
-echo "$square" > scatter
+square 4000 > scatter
 awk 'function draw() { seed = seed * 16807 % 2147483647; return seed % 4000 }
   BEGIN { seed = 1
     for (i = 0; i < 30000; i++) { x = draw(); printf "point %d.5,%d.5\n", x, draw() } }' >> scatter
@@ -36,9 +34,7 @@ expect_list scatter 100000 "18 x 86, area 1548, from 914,3394 to 932,3480 \
 left: point (line 23820) right: point (line 2186) bottom: point (line 2810) top: point (line 26646)"
 
 # Long slanted obstacles, each with a box that holds much of the plan.
-echo "$square" > stripes
-awk 'BEGIN { for (x = -4000; x < 4000; x += 4)
-  printf "obstacle %d,0 %d,4000 %d.1,4000\n", x, x + 4000, x + 4000 }' >> stripes
+stripes 4000 > stripes
 expect_list stripes 200000 "2 x 1, area 2, from 50,100 to 52,101 \
 left: obstacle (line 989) right: obstacle (line 990) \
 bottom: obstacle (line 990) top: obstacle (line 989)"
