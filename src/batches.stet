@@ -117,12 +117,11 @@ pub fn Batches.take_touching(edit self, zone: Rect) -> List<Rect> {
       @has(space) == (is_among((old @list)[..index], space) and not space.touches(zone))
     }
 
+    // Each space of the batches so far has gone either back into the list or into `touching`.
     invariant every space: Rect {
       touching.has(space) == (is_among((old @list)[..index], space) and space.touches(zone))
     }
 
-    proof one_more_batch(@list, batch)
-    prove (old @list)[..index + 1] == (old @list)[..index] + [batch]
     if batch.touches(zone) {
       touching.extend(batch.spaces.filter(space => space.touches(zone)))
       @add(batch.spaces.filter(space => not space.touches(zone)))

@@ -29,7 +29,6 @@ pub fn parts_beyond(spaces: [Rect], zone: Rect, side: Side) -> List<Rect> {
 
   var parts = List<Rect>(), start = 0
   while start < spaces.size {
-    invariant 0 <= start <= spaces.size
     invariant every rect: Rect {
       (any part in parts { part.holds(rect) }) == is_left_over(spaces[..start], zone, side, rect)
     }

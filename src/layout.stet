@@ -58,8 +58,6 @@ pub fn place_all(
   var (pool, next) = begin(plan, query, Spacing { margin, gap }, capacity)
   var placements = List<Placement>()
   while placements.size < count and next is some(placement) {
-    invariant placements.size <= count and pool.query() == query.without_point()
-
     // The pool stands for just what the results so far have left free, so its best comes next.
     invariant is_pool_for(pool, plan, Spacing { margin, gap, earlier: placements })
     invariant comes_next(next, plan, query, Spacing { margin, gap, earlier: placements })

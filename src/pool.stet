@@ -58,6 +58,8 @@ fn Pool.drop_excess(edit self) {
 
   best = @kept.drop_worst(@capacity - @capacity / 8)
   better = better_of(best, @best_dropped)
+
+  // All that was dropped, now or before, gives nothing better than this.
   proof better_is_unbeaten(better, best, @query())
   if @best_dropped is some(earlier) {
     proof better_is_unbeaten(better, earlier, @query())
@@ -71,7 +73,6 @@ fn better_of(best: Placement, earlier: Placement?) -> Placement {
   claim is_as_good(result, best) and (earlier is not some(other) or is_as_good(result, other))
 
   other = earlier else return best
-  proof order_is_total(best.rect, other.rect)
   if best.rank() < other.rank() { best } else { other }
 }
 

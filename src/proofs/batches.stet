@@ -11,12 +11,6 @@ spec fn Batch.is_right(self, query: Query) -> Bool {
   }
 }
 
-proof fn one_more_batch(batches: [Batch], batch: Batch) {
-  claim every space: Rect {
-    is_among(batches + [batch], space) == (is_among(batches, space) or batch.spaces.has(space))
-  }
-}
-
 pub proof fn better_is_unbeaten(better: Placement, worse: Placement, query: Query) {
   require is_as_good(better, worse)
   claim every space: Rect {

@@ -28,6 +28,7 @@ pub proof fn margin_leaves_room(plan: Plan, margin: Int) {
         }
       }
     } by {
+      // The rectangle is inside the one that it makes with its margin.
       if outer.holds(rect) { inner_is_respected(feature.shape, outer, rect) }
     }
   }
