@@ -1,7 +1,7 @@
 // The conditions that a user can put on a rectangle.
 part proofs/query
 
-import ./geometry { Distance, Point, Rect, read_number, round_down, round_up }
+import ./geometry { Point, Rect, read_number, round_down, round_up }
 
 // A proportion in lowest terms, which is also the smallest rectangle that has it.
 pub type Ratio { pub readonly width: Int, pub readonly height: Int } where width > 0 and height > 0

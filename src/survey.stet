@@ -5,7 +5,7 @@
 // among those of a coarser district.
 part proofs/survey
 
-import ./geometry { Rect, Side, Spot }
+import ./geometry { Rect, Side }
 import ./plan { Feature, Plan, inner_is_respected, parts_respect }
 
 const finest_step = 64
